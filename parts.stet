@@ -1,0 +1,3 @@
+// Reads indented parts reports into shared assemblies, and writes them back.
+
+pub module
