@@ -1,0 +1,78 @@
+// What a line says after its level, such as `WHEEL 2 Road wheel (see above)`.
+
+import unicode
+import ./problem { Problem }
+import ./quantity { Quantity }
+
+pub data Entry { number: Text, quantity: Quantity, description: Text, says_see_above: Bool }
+
+// `text` has no space at its start, and `line` is only for a Problem.
+pub fn Entry.parse(text: Str, line: Int) -> Entry fails Problem {
+  (number, rest) = split_number(text, line)
+  words = rest.words().list()
+  written = words.first() else fail Problem(:bad_line, [line], "{number} has no quantity")
+  quantity = Quantity.parse(written)
+    else fail Problem(:bad_line, [line], "expected a quantity after {number}, but found {written}")
+
+  remarks = words[1..]
+  see_above = find_see_above(remarks)
+  description = remarks[..see_above else remarks.size].join(" ")
+  Entry { number, quantity, description, says_see_above: see_above is not none }
+}
+
+// Whether the text is "see above" and nothing else.
+pub fn is_see_above(text: Str) -> Bool {
+  words = text.words_n(3)
+  words.size == 2 and find_see_above(words) is not none
+}
+
+const punctuation = ascii_set("()[]<>*'\".,;:-")
+
+fn find_see_above(words: [Str]) -> Size? {
+  for at in 1..words.size {
+    if is_word(words[at - 1], "see") and is_word(words[at], "above") { return at - 1 }
+  }
+
+  none
+}
+
+fn is_word(written: Str, word: Str) -> Bool {
+  written.trim_chars(punctuation).equals_no_case_ascii(word)
+}
+
+// Returns the part number that the text begins with, and the rest of the text.
+fn split_number(text: Str, line: Int) -> (Text, Str) fails Problem {
+  if text.starts_with(`"`) {
+    return split_quoted(text) else fail Problem(:bad_line, [line], "a part number is badly quoted")
+  }
+
+  (word, rest) = text.cut(' ')
+  if word.is_empty() { fail Problem(:bad_line, [line], "there's no part number") }
+
+  // Otherwise `--BOLT`, or the `…BOLT` that a word processor makes of three dots, would silently be
+  // a new part at the top level.
+  if not begins_like_a_number(word) {
+    fail Problem(:bad_line, [line], "if {word} is a part number, put it in double quotes")
+  }
+
+  (word, rest else "")
+}
+
+// As in CSV, a quote inside the quotes is doubled.
+fn split_quoted(text: Str) -> (Text, Str)? {
+  var number = "", rest = text
+  while rest.strip_prefix(`"`) is some(inside) {
+    (piece, after) = inside.cut('"')
+    rest = try after
+    number.add(piece)
+    if rest.starts_with(`"`) { number.push('"') }
+  }
+
+  if number.is_blank() or not (rest.is_empty() or rest.starts_with(" ")) { return none }
+  (number, rest)
+}
+
+fn begins_like_a_number(word: Str) -> Bool {
+  var rest = word
+  rest.next_char() is some(first) and (first.is_digit() or unicode.is_letter(first))
+}

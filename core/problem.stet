@@ -1,0 +1,26 @@
+// Why a report was refused.
+
+pub type ProblemKind =
+  // A line isn't a part number followed by a quantity.
+  | bad_line
+
+// `lines` are the report's lines that are involved, counted from 1 and in ascending order.
+// `message` is for a planner to read.
+pub data Problem { kind: ProblemKind, lines: List<Int>, message: Text }
+
+pub fn Problem.new(kind: ProblemKind, lines: [Int], explanation: Str) -> Problem {
+  var ascending = lines.sorted()
+  ascending.dedup()
+  listed = ascending.map(line => "{line}").join(", ")
+  message = match ascending.size {
+    0 => "{explanation}"
+    1 => "line {listed}: {explanation}"
+    else => "lines {listed}: {explanation}"
+  }
+
+  Problem { kind, lines: ascending, message }
+}
+
+pub Problem is Shown {
+  fn text(self) -> Text { @message }
+}
