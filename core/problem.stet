@@ -3,6 +3,10 @@
 pub type ProblemKind =
   // A line isn't a part number followed by a quantity.
   | bad_line
+  // It isn't clear what a line goes inside.
+  | bad_level
+  // The report lists no parts.
+  | empty
 
 // `lines` are the report's lines that are involved, counted from 1 and in ascending order.
 // `message` is for a planner to read.

@@ -1,0 +1,143 @@
+// A report as it's written: its rows, and which goes inside which.
+
+import ./entry { Entry, is_see_above }
+import ./level { LevelStyle, split_level, style_of }
+import ./problem { Problem }
+
+// `parent` is the position of the row that this one goes inside.
+pub data Row { line: Int, entry: Entry, parent: Size? = none }
+
+pub data Outline { rows: List<Row> }
+
+pub fn Outline.parse(report: [u8]) -> Outline fails Problem {
+  var reader = Reader {}
+  for index, bytes in split_lines(report) {
+    line = index + 1
+    text = bytes.utf8() else fail Problem(:bad_line, [line], "the text isn't UTF-8")
+    reader.add_line(with_plain_spaces(text), line)
+  }
+
+  if reader.rows.is_empty() { fail Problem(:empty, [], "the report lists no parts") }
+  for at, parent in parents_of(reader.levels) { reader.rows[at].parent = parent }
+  Outline { rows: take reader.rows }
+}
+
+// A line may end with LF, CR LF or CR.
+fn split_lines(report: [u8]) -> List<[u8]> {
+  var lines = List<[u8]>()
+  for piece in (report.strip_prefix("\u{feff}") else report).split('\n') {
+    for line in (piece.strip_suffix("\r") else piece).split('\r') { lines.push(line) }
+  }
+
+  lines
+}
+
+// Tabs, form feeds and no-break spaces all look like a gap, so they all count as one.
+fn with_plain_spaces(text: Str) -> Text {
+  var plain = ""
+  for char in text.chars {
+    plain.push_char(if char.is_space() { ' ' } else { char })
+  }
+
+  plain
+}
+
+// What the first part's line sets for the rest of the report.
+data Layout { style: LevelStyle, margin: Size }
+
+type Reader { layout: Layout? = none, rows: List<Row> = [], levels: List<Size> = [] }
+
+fn Reader.add_line(edit self, text: Str, line: Int) fails Problem {
+  content = text.trim()
+  if is_decoration(content) { return }
+  if not content.starts_with(".") and is_see_above(content) { return @mark_see_above(none, line) }
+
+  margin = text.size - text.trim_start().size
+  layout = @layout else Layout { style: style_of(content), margin }
+  @layout = layout
+  (level, rest) = split_level(content, layout.style, line)
+  if is_see_above(rest) { return @mark_see_above(level, line) }
+
+  // A list that's indented by spaces alone would otherwise be read as flat.
+  if layout.style is :dots and level == 0 and margin != layout.margin {
+    fail Problem(:bad_level, [line], "show levels by dots or numbers, and not by spaces")
+  }
+
+  entry = Entry.parse(rest, line)
+  @check_level(level, line)
+  @rows.push(Row { line, entry })
+  @levels.push(level)
+}
+
+fn Reader.check_level(self, level: Size, line: Int) fails Problem {
+  previous = @levels.last() else return
+  if level < @levels[0] {
+    explanation = "level {level} is outside the report's first level, which is {@levels[0]}"
+    fail Problem(:bad_level, [@rows[0].line, line], explanation)
+  }
+
+  if level > previous + 1 {
+    explanation = "the level jumps from {previous} to {level}"
+    fail Problem(:bad_level, [@rows[@rows.size - 1].line, line], explanation)
+  }
+}
+
+// Handles a line that says only "see above", in place of an assembly's contents.
+fn Reader.mark_see_above(edit self, level: Size?, line: Int) fails Problem {
+  if not (@levels.last() is some(previous) and (level is none or level == previous + 1)) {
+    fail Problem(:bad_level, [line], `"see above" has to be directly inside an assembly`)
+  }
+
+  @rows[@rows.size - 1].entry.says_see_above = true
+}
+
+const rule_marks = ascii_set("-= ")
+
+// Blank lines, comments, rules and column headings. A comment needs its space, so that a part such
+// as #10-SCREW is never skipped.
+fn is_decoration(text: Str) -> Bool {
+  text.trim_chars(rule_marks).is_empty()
+    or text == "#"
+    or text.starts_with("# ")
+    or is_heading(text)
+}
+
+// Headings in any other order are left to be refused, since those columns would be misread.
+fn is_heading(text: Str) -> Bool {
+  var words = text.words_n(5).map(word => word.trim_suffix(".").lower_ascii())
+  if words.first() is some("level" | "lvl") { _ = words.remove(0) }
+  if words.get(1) is some("number" | "no") { _ = words.remove(1) }
+  words is ["part" | "item" | "component", "qty" | "quantity", ..]
+}
+
+// Returns the position of each row's parent.
+fn parents_of(levels: [Size]) -> List<Size?> {
+  claim result.size == levels.size
+  claim every at, parent in result { is_parent(levels, at, parent) }
+
+  var parents = List<Size?>()
+  for at, level in levels {
+    invariant parents.size == at
+    invariant every row, parent in parents { is_parent(levels, row, parent) }
+
+    var candidate = Size.of(at - 1)
+    while candidate is some(above) and levels[above] >= level {
+      invariant (candidate else -1) < at
+      invariant every between in (candidate else -1) + 1..at { levels[between] >= level }
+
+      candidate = parents[above]
+    }
+
+    parents.push(candidate)
+  }
+
+  parents
+}
+
+// A row goes inside the nearest row above it that has a lower level, if there is one.
+spec fn is_parent(levels: [Size], row: Int, parent: Size?) -> Bool {
+  above = parent else -1
+  above < row < levels.size
+    and (parent is none or levels[above] < levels[row])
+    and every between in above + 1..row { levels[between] >= levels[row] }
+}

@@ -1,0 +1,59 @@
+// Each part with the one that it's inside, or else why the report was refused.
+fn nesting(report: [u8]) -> Text {
+  outline = Outline.parse(report) catch problem { return "{problem.kind.name}: {problem}" }
+  outline.rows
+    .map(row => {
+      place = if row.parent is some(at) { " in {outline.rows[at].entry.number}" } else { "" }
+      reference = if row.entry.says_see_above { " (see above)" } else { "" }
+      "{row.entry.number}{reference}{place}"
+    })
+    .join(", ")
+}
+
+test "every way of showing levels gives the same nesting" {
+  report = each(
+    "100 1\n.200 2\n..300 3\n.400 4",
+    "100 1\n. 200 2\n. . 300 3\n. 400 4\n",
+    ".100 1\n..200 2\n...300 3\n..400 4",
+    "0 100 1\n1 200 2\n2 300 3\n1 400 4",
+    "01 100 1\n  02 200 2\n    03 300 3\n  02 400 4",
+    "0 100 1\n.1 200 2\n..2 300 3\n.1 400 4",
+    "\u{feff}0\t100\t1\r\n1\t200\t2\r\n\u{c}2\u{a0}300\t3\r1\t400\t4\r\n",
+    "# Rev B\nLevel Part No. Qty Description\n----- ---\n0 100 1\n\n1 200 2\n2 300 3\n1 400 4",
+  )
+  expect nesting(report) == "100, 200 in 100, 300 in 200, 400 in 100"
+}
+
+test nesting {
+  "A 1\n.B 1\n..C 1\nD 1\n.E 1"   => "A, B in A, C in B, D, E in D"
+  `"10" 1`                        => "10"
+  "A 1\n.B 1\n..see above"        => "A, B (see above) in A"
+  "0 A 1\n1 B 1\n2 See above"     => "A, B (see above) in A"
+  "0 A 1\n1 B 1\n    (see above)" => "A, B (see above) in A"
+}
+
+test "a level that's unclear is refused, with its lines" {
+  (report, lines) = each(
+    ("A 1\n\n..B 1", "lines 1, 3: the level jumps from 0 to 2"),
+    ("1 A 1\r\n2 B 1\r\n0 C 1", "lines 1, 3: level 0 is outside"),
+    ("0 A 1\n..1 B 1", "line 2: the dots say level 2, but the number says 1"),
+    ("0 A 1\n.B 1", "line 2: expected a level number"),
+    ("1 A 1\n1.1 B 1", "line 2: expected a level number"),
+    ("0 A 1\n99999999999999999999 B 1", "line 2: expected a level number"),
+    ("A 1\n.1 4711 2", "line 2: the report's levels are dots"),
+    ("A 1\n  B 2", "line 2: show levels by dots or numbers"),
+    ("see above", `line 1: "see above" has to be`),
+    ("A 1\n.B 1\n.see above", `line 3: "see above" has to be`),
+  )
+  expect nesting(report).starts_with("bad_level: {lines}")
+}
+
+test "nothing that could be a part is skipped" {
+  expect nesting("A 1\n#10-SCREW 4").starts_with("bad_line: line 2")
+  expect nesting("Part Description Qty\nA 6 4").starts_with("bad_line: line 1")
+  expect nesting(concat(["A 1\n.B 1 ", [0xe9]])) == "bad_line: line 2: the text isn't UTF-8"
+}
+
+test "a report with no parts is refused" {
+  expect nesting(each("", "\n\n", "# Nothing yet")) == "empty: the report lists no parts"
+}
