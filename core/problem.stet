@@ -7,6 +7,14 @@ pub type ProblemKind =
   | bad_level
   // The report lists no parts.
   | empty
+  // A part says "see above", but no other line defines it.
+  | undefined
+  // An assembly is inside itself, directly or not.
+  | contains_itself
+  // Two lines define the same part differently.
+  | conflict
+  // An assembly has a quantity of 0.
+  | zero_assembly
 
 // `lines` are the report's lines that are involved, counted from 1 and in ascending order.
 // `message` is for a planner to read.

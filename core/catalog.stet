@@ -1,0 +1,181 @@
+// A report's rows, gathered by part number. Nothing here depends on what the quantities mean.
+
+import graph { Cycle, Graph }
+import ./outline { Outline, Row }
+import ./problem { Problem }
+import ./quantity { Quantity }
+import ./units { unit_of }
+
+// A part is known by its position in `Catalog.parts`.
+pub type PartId = Size
+
+// All the rows that put one part directly inside a listing. `quantity` is their sum, as written.
+pub data Usage { quantity: Quantity, lines: List<Int> }
+
+pub type Contents = Map<PartId, Usage>
+
+// A row that defines a part, which is any row that doesn't say "see above". A basic part's has no
+// contents.
+pub data Listing { part: PartId, line: Int, quantity: Quantity, contents: Contents = Map() }
+
+// `definition` is the position of the part's first listing.
+pub data CatalogPart { number: Text, description: Text, definition: Size }
+
+pub data Catalog {
+  parts: List<CatalogPart>,
+  listings: List<Listing>,
+  top_level: Contents,
+  // Every part, each after all that it contains.
+  bottom_up: List<u32>,
+}
+
+pub fn Catalog.new(outline: Outline) -> Catalog fails Problem {
+  claim if succeeds {
+    is_bottom_up(result.bottom_up, result.parts.size, result.listings)
+  }
+
+  Gathered { rows_by_number, listings, listing_of_row, top_level } = gather(outline.rows)
+  var parts = List<CatalogPart>()
+  for number, positions in rows_by_number {
+    definition = positions.filter_map(at => listing_of_row[at]).first()
+      else fail undefined(number, positions.map(at => outline.rows[at].line))
+    description = choose_description(outline.rows, positions)
+    if not listings[definition].contents.is_empty() { refuse_zeros(outline.rows, positions) }
+    parts.push(CatalogPart { number, description, definition })
+  }
+
+  bottom_up = sort_bottom_up(parts.size, listings) catch cycle {
+    fail contains_itself(cycle.nodes, parts, listings)
+  }
+
+  Catalog { parts, listings, top_level, bottom_up }
+}
+
+// A part's position in `rows_by_number` is its PartId.
+data Gathered {
+  rows_by_number: Map<Text, List<Size>> = Map(),
+  listings: List<Listing> = [],
+  listing_of_row: List<Size?> = [],
+  top_level: Contents = Map(),
+}
+
+fn gather(rows: [Row]) -> Gathered fails Problem {
+  var found = Gathered {}
+  for at, row in rows {
+    part = found.rows_by_number.position_or_insert(row.entry.number, [])
+    found.rows_by_number.value_at(part).push(at)
+
+    if row.parent is some(parent) {
+      listing = found.listing_of_row[parent] else fail contents_under_see_above(rows[parent], row)
+      add_usage(edit found.listings[listing].contents, part, row)
+    } else {
+      add_usage(edit found.top_level, part, row)
+    }
+
+    if row.entry.says_see_above {
+      found.listing_of_row.push(none)
+    } else {
+      found.listing_of_row.push(found.listings.size)
+      found.listings.push(Listing { part, line: row.line, quantity: row.entry.quantity })
+    }
+  }
+
+  found
+}
+
+fn add_usage(edit contents: Contents, part: PartId, row: Row) {
+  if edit contents.get(part) is some(usage) {
+    usage.quantity = usage.quantity.plus(row.entry.quantity)
+    usage.lines.push(row.line)
+  } else {
+    contents[part] = Usage { quantity: row.entry.quantity, lines: [row.line] }
+  }
+}
+
+fn contents_under_see_above(assembly: Row, inside: Row) -> Problem {
+  explanation = "{assembly.entry.number} says \"see above\", but has contents of its own"
+  Problem(:conflict, [assembly.line, inside.line], explanation)
+}
+
+fn undefined(number: Str, lines: [Int]) -> Problem {
+  Problem(:undefined, lines, "{number} says \"see above\", but no line says what's in it")
+}
+
+// Returns the first of a part's descriptions that has a unit, or failing that the first of any.
+fn choose_description(rows: [Row], positions: [Size]) -> Text fails Problem {
+  var chosen = positions[0]
+  for at in positions[1..] {
+    row = rows[at]
+    if row.entry.description.is_empty() { continue }
+
+    match (unit_of(rows[chosen].entry.description), unit_of(row.entry.description)) {
+      (some(first), some(unit)) => if first != unit {
+        explanation = "{row.entry.number} is measured both in {first} and in {unit}"
+        fail Problem(:conflict, [rows[chosen].line, row.line], explanation)
+      }
+      (none, some(_)) => chosen = at
+      (_, none) => if rows[chosen].entry.description.is_empty() { chosen = at }
+    }
+  }
+
+  rows[chosen].entry.description
+}
+
+// The totals inside 0 of an assembly would all be 0, and wouldn't say what one of it holds.
+fn refuse_zeros(rows: [Row], positions: [Size]) fails Problem {
+  at = positions.first_where(each_row => rows[each_row].entry.quantity.is_zero()) else return
+  explanation = "{rows[at].entry.number} is an assembly, so its quantity can't be 0"
+  fail Problem(:zero_assembly, [rows[at].line], explanation)
+}
+
+// Whether every part is in `order`, and comes after all that any listing puts inside it. No such
+// order exists if an assembly contains itself.
+spec fn is_bottom_up(order: [u32], part_count: Int, listings: [Listing]) -> Bool {
+  (every part in 0..part_count {
+    any at in 0..order.size { order[at] == part }
+  })
+    and every at in 0..order.size {
+      every listing in listings {
+        if listing.part == order[at] {
+          every inner, _ in listing.contents {
+            any earlier in 0..at { order[earlier] == inner }
+          }
+        }
+      }
+    }
+}
+
+fn sort_bottom_up(part_count: Size, listings: [Listing]) -> List<u32> fails Cycle {
+  claim if succeeds { is_bottom_up(result, part_count, listings) }
+
+  containment = Graph.from_edges(part_count, edges_of(listings))
+    else panic("a report has fewer than 2^30 lines")
+  containment.reverse_toposort()
+}
+
+// Returns an edge from each assembly to each part that's directly inside it.
+fn edges_of(listings: [Listing]) -> List<(Int, Int)> {
+  claim every listing in listings {
+    every inner, _ in listing.contents { result.has((listing.part, inner)) }
+  }
+
+  listings.flat_map(
+    listing => listing.contents.keys().map(inner => (Int(listing.part), Int(inner)))
+  )
+}
+
+// Each part of `cycle` contains the next, and the last contains the first.
+fn contains_itself(cycle: [u32], parts: [CatalogPart], listings: [Listing]) -> Problem {
+  var missing_links = Map<PartId, PartId>(), lines = List<Int>()
+  for at, part in cycle { missing_links[part] = cycle[(at + 1) % cycle.size] }
+  for listing in listings {
+    inner = missing_links.get(listing.part) else continue
+    usage = listing.contents.get(inner) else continue
+    lines.extend([listing.line, usage.lines[0]])
+    missing_links.swap_remove(listing.part)
+  }
+
+  first = parts[cycle[0]].number
+  path = cycle.map(part => parts[part].number).join(" > ")
+  Problem(:contains_itself, lines, "{first} contains itself: {path} > {first}")
+}
