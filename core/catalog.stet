@@ -28,6 +28,8 @@ pub data Catalog {
   // Every part, each after all that it contains.
   bottom_up: List<u32>,
 }
+  where listings.all(listing => listing.part < parts.size),
+    parts.all(part => part.definition < listings.size)
 
 pub fn Catalog.new(outline: Outline) -> Catalog fails Problem {
   claim if succeeds {
@@ -50,6 +52,8 @@ pub fn Catalog.new(outline: Outline) -> Catalog fails Problem {
 
   Catalog { parts, listings, top_level, bottom_up }
 }
+
+pub fn Catalog.definition(self, part: PartId) -> read Listing { @listings[@parts[part].definition] }
 
 // A part's position in `rows_by_number` is its PartId.
 data Gathered {

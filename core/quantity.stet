@@ -50,6 +50,20 @@ pub fn Quantity.divided_by(self, divisor: Quantity) -> Quantity {
   in_lowest_terms(@numerator.mul(divisor.denominator), @denominator.mul(divisor.numerator))
 }
 
+// Whether `a / b` is `c / d`, in a form that doesn't divide.
+pub spec fn is_proportion(a: Quantity, b: Quantity, c: Quantity, d: Quantity) -> Bool {
+  (a.numerator.value() * d.numerator.value()) * (b.denominator.value() * c.denominator.value())
+    == (b.numerator.value() * c.numerator.value()) * (a.denominator.value() * d.denominator.value())
+}
+
+pub fn are_in_proportion(a: Quantity, b: Quantity, c: Quantity, d: Quantity) -> Bool {
+  claim result == is_proportion(a, b, c, d)
+
+  left = a.numerator.mul(d.numerator).mul(b.denominator.mul(c.denominator))
+  right = b.numerator.mul(c.numerator).mul(a.denominator.mul(d.denominator))
+  left.compare(right) == 0
+}
+
 fn in_lowest_terms(take numerator: Nat, take denominator: Nat) -> Quantity {
   require not denominator.is_zero()
   claim result.is_ratio(numerator.value(), denominator.value())
