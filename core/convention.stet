@@ -1,7 +1,23 @@
 // The two meanings that a report's quantities can have.
 
+import ./quantity { Quantity }
+
 pub type Convention =
   // How many go into one of the assembly above.
   | per_parent
   // How many the finished product needs at this place in it.
   | total
+
+// Returns how many of a part go into one parent, given the quantities on their two lines.
+pub fn Convention.in_one_parent(self, written: Quantity, parent: Quantity) -> Quantity {
+  require not parent.is_zero()
+  claim match self {
+    :per_parent => result == written
+    :total => result.times_is(parent, written)
+  }
+
+  match self {
+    :per_parent => written
+    :total => written.divided_by(parent)
+  }
+}

@@ -13,6 +13,14 @@ pub spec fn Quantity.is_ratio(self, numerator: Int, denominator: Int) -> Bool {
   @numerator.value() * denominator == numerator * @denominator.value()
 }
 
+// Whether this quantity times `factor` is exactly `product`.
+pub spec fn Quantity.times_is(self, factor: Quantity, product: Quantity) -> Bool {
+  product.is_ratio(
+    @numerator.value() * factor.numerator.value(),
+    @denominator.value() * factor.denominator.value(),
+  )
+}
+
 pub fn Quantity.whole(count: u64) -> Quantity {
   claim result.numerator.value() == count and result.denominator.value() == 1
 
