@@ -18,6 +18,13 @@ pub type Contents = Map<PartId, Usage>
 // contents.
 pub data Listing { part: PartId, line: Int, quantity: Quantity, contents: Contents = Map() }
 
+// Returns the listing's own line, and those that put `part` directly inside it.
+pub fn Listing.lines_about(self, part: PartId) -> List<Int> {
+  var lines: List<Int> = [@line]
+  if @contents.get(part) is some(usage) { lines.extend(usage.lines) }
+  lines
+}
+
 // `definition` is the position of the part's first listing.
 pub data CatalogPart { number: Text, description: Text, definition: Size }
 

@@ -8,10 +8,13 @@ import ./quantity { are_in_proportion, is_proportion }
 // The listing at position `repeat` disagrees with its assembly's definition about `part`.
 pub data Conflict { repeat: Size, part: PartId }
 
+// A convention fits if every listing of a part agrees with that part's definition.
+pub spec fn fits(catalog: Catalog, convention: Convention) -> Bool {
+  every listing in catalog.listings { agree(catalog.definition(listing.part), listing, convention) }
+}
+
 pub fn find_conflicts(catalog: Catalog, convention: Convention) -> List<Conflict> {
-  claim result.is_empty() == every listing in catalog.listings {
-    agree(catalog.definition(listing.part), listing, convention)
-  }
+  claim result.is_empty() == fits(catalog, convention)
 
   var conflicts = List<Conflict>()
   for repeat, listing in catalog.listings {
@@ -57,13 +60,7 @@ fn find_difference(first: Listing, repeat: Listing, convention: Convention) -> P
 // Returns the two listings' lines, and those in them that have the part that they disagree about.
 pub fn Conflict.lines(self, catalog: Catalog) -> List<Int> {
   repeat = catalog.listings[@repeat]
-  lines_about(catalog.definition(repeat.part), @part) + lines_about(repeat, @part)
-}
-
-fn lines_about(listing: Listing, part: PartId) -> List<Int> {
-  var lines: List<Int> = [listing.line]
-  if listing.contents.get(part) is some(usage) { lines.extend(usage.lines) }
-  lines
+  catalog.definition(repeat.part).lines_about(@part) + repeat.lines_about(@part)
 }
 
 // Returns a sentence that quotes the quantities as the report has them.

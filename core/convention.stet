@@ -21,3 +21,10 @@ pub fn Convention.in_one_parent(self, written: Quantity, parent: Quantity) -> Qu
     :total => written.divided_by(parent)
   }
 }
+
+pub fn Convention.label(self) -> Str {
+  match self {
+    :per_parent => "per parent"
+    :total => "total"
+  }
+}

@@ -15,6 +15,10 @@ pub type ProblemKind =
   | conflict
   // An assembly has a quantity of 0.
   | zero_assembly
+  // Both conventions fit, and give different answers. Read the report again, with a choice.
+  | must_choose
+  // The report rules out the convention that was chosen.
+  | wrong_convention
 
 // `lines` are the report's lines that are involved, counted from 1 and in ascending order.
 // `message` is for a planner to read.
