@@ -1,3 +1,78 @@
-// Reads indented parts reports into shared assemblies, and writes them back.
+// Reads indented parts reports into shared assemblies, and writes them back. C++ calls this through
+// cpp/parts.hpp.
 
-pub module
+import big { Nat }
+import ./core/catalog { Catalog }
+import ./core/choice { Reading, interpret }
+import ./core/convention as conventions
+import ./core/outline { Outline }
+import ./core/problem as problems
+import ./core/quantity { Quantity }
+import ./core/structure as structures
+
+pub type Convention = conventions.Convention
+pub type Problem = problems.Problem
+pub type ProblemKind = problems.ProblemKind
+
+// In lowest terms, so a whole number has a denominator of 1.
+pub data Fraction { numerator: Int, denominator: Int }
+
+// An exact quantity. `text` is like 12, 0.25 or 1/3. `fraction` is none if it needs over 63 bits.
+pub data Amount { text: Text, fraction: Fraction? }
+
+// So much of the part that has this number.
+pub data Item { number: Text, amount: Amount }
+
+// `components` is what goes into one of this part, and is empty for a basic part. `line` is the
+// report's line that defines the part.
+pub data Part { number: Text, description: Text, line: Int, components: List<Item> }
+
+// A report that has been read. Nothing changes it afterward.
+pub type PartsList { reading: Reading }
+
+// Reads a report in UTF-8. With `chosen` as none, it works out the convention if it can.
+export fn read_report(report: [u8], chosen: Convention?) -> PartsList fails Problem {
+  PartsList { reading: interpret(Catalog(Outline.parse(report)), chosen) }
+}
+
+// Returns the convention that the report was read by, or none if it made no difference.
+export fn PartsList.convention(self) -> Convention? { @reading.convention }
+
+// Returns what's at the report's top level, which is usually one finished product.
+export fn PartsList.top_level(self) -> List<Item> { @items(@reading.structure.top_level) }
+
+// Returns every assembly and basic part once, in the order that the report first names them.
+export fn PartsList.parts(self) -> List<Part> {
+  @reading.structure.parts.map(part => {
+    components = @items(part.components)
+    Part { number: part.number, description: part.description, line: part.line, components }
+  })
+}
+
+// Returns how much of each basic part the whole report needs, in order of part number.
+export fn PartsList.totals(self) -> List<Item> {
+  @reading.structure.totals().map(need => item(need.number, need.quantity))
+}
+
+fn PartsList.items(self, components: [structures.Component]) -> List<Item> {
+  parts = @reading.structure.parts
+  components.map(component => item(parts[component.part].number, component.quantity))
+}
+
+fn item(number: Str, quantity: Quantity) -> Item {
+  Item { number, amount: Amount { text: "{quantity}", fraction: fraction_of(quantity) } }
+}
+
+fn fraction_of(quantity: Quantity) -> Fraction? {
+  claim if result is some(fraction) {
+    fraction.numerator == quantity.numerator.value()
+      and fraction.denominator == quantity.denominator.value()
+  }
+
+  Fraction {
+    numerator: try to_int(quantity.numerator),
+    denominator: try to_int(quantity.denominator),
+  }
+}
+
+fn to_int(number: Nat) -> Int? { Int.of(try number.to_u64()) }
