@@ -1,0 +1,14 @@
+#!/bin/sh
+# Builds the library, and runs the C++ tests against it. It runs in the package's folder.
+set -eu
+
+built=dist/test
+stet build --lib c parts.stet -o $built
+(cd $built && cc -O2 -c parts_rt.c parts_try.c && ar rs libparts.a parts_rt.o parts_try.o)
+
+compile() {
+  c++ -std=c++17 -O1 -Wall -Wextra -Werror -I$built "$@" $built/libparts.a -pthread
+}
+
+compile -fsanitize=address,undefined -fno-sanitize-recover=all cpp/parts_test.cpp -o $built/parts_test
+$built/parts_test
