@@ -3,7 +3,7 @@
 
 import big { Nat }
 import ./core/catalog { Catalog }
-import ./core/choice { Reading, interpret }
+import ./core/choice { Reading, combine_choices, interpret }
 import ./core/convention as conventions
 import ./core/outline { Outline }
 import ./core/problem as problems
@@ -32,7 +32,9 @@ pub type PartsList { reading: Reading }
 
 // Reads a report in UTF-8. With `chosen` as none, it works out the convention if it can.
 export fn read_report(report: [u8], chosen: Convention?) -> PartsList fails Problem {
-  PartsList { reading: interpret(Catalog(Outline.parse(report)), chosen) }
+  outline = Outline.parse(report)
+  convention = combine_choices(outline.declaration, chosen)
+  PartsList { reading: interpret(Catalog(outline), convention) }
 }
 
 // Returns the convention that the report was read by, or none if it made no difference.

@@ -39,3 +39,22 @@ test "an amount has a fraction only if that's exact" {
   text = each("9223372036854775808", "0.0000000000000000001")
   expect amount(text) == Amount { text, fraction: none }
 }
+
+test "a report that states its convention needs no choice, and can't be overruled" {
+  report = "# Rev B\nQUANTITIES:  Total\nWHEEL 2\n.SPOKE 36"
+  expect listed(read_report(report, each(none, some(Convention.total))).totals()) == "36 SPOKE"
+  expect read_report(report, :per_parent) fails Problem { kind: :wrong_convention, lines: [2], .. }
+}
+
+test "a stated convention is still tested against the repeats" {
+  expect read_report("Quantities: total\nW 2\n.X 6\nW 3\n.X 6", none) fails Problem {
+    kind: :wrong_convention,
+    lines: [2, 3, 4, 5],
+    ..,
+  }
+}
+
+test "a convention can only be stated once, before the parts" {
+  report = each("A 1\nQuantities: total\nB 1", "Quantities: per parent\nQuantities: total\nB 1")
+  expect read_report(report, none) fails Problem { kind: :bad_line, lines: [2], .. }
+}

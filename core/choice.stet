@@ -3,11 +3,28 @@
 import ./catalog { Catalog }
 import ./conflict { find_conflicts, fits, fits_neither }
 import ./convention { Convention }
+import ./outline { Declaration }
 import ./problem { Problem }
 import ./structure { Structure }
 
 // `convention` is none if nobody chose one and both give this structure.
 pub data Reading { structure: Structure, convention: Convention? }
+
+// A report that states its convention has chosen for the caller.
+pub fn combine_choices(declaration: Declaration?, chosen: Convention?) -> Convention?
+    fails Problem {
+  claim fails
+    == (declaration is some(stated) and chosen is some(other) and other != stated.convention)
+  claim if succeeds { result == (chosen else declaration?.convention) }
+
+  stated = declaration else return chosen
+  if chosen is some(other) and other != stated.convention {
+    explanation = "the report says that it has {stated.convention.label()} quantities"
+    fail Problem(:wrong_convention, [stated.line], explanation)
+  }
+
+  stated.convention
+}
 
 pub fn interpret(catalog: Catalog, chosen: Convention?) -> Reading fails Problem {
   spec may_be_per_parent = fits(catalog, :per_parent) and chosen is not some(:total)

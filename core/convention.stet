@@ -28,3 +28,11 @@ pub fn Convention.label(self) -> Str {
     :total => "total"
   }
 }
+
+// The line by which a report can state its convention.
+pub fn Convention.declaration(self) -> Text { "Quantities: {@label()}" }
+
+pub fn parse_declaration(text: Str) -> Convention? {
+  spaced = text.words().list().join(" ")
+  Convention.all.first_where(convention => spaced.equals_no_case_ascii(convention.declaration()))
+}

@@ -1,5 +1,6 @@
 // A report as it's written: its rows, and which goes inside which.
 
+import ./convention { Convention, parse_declaration }
 import ./entry { Entry, is_see_above }
 import ./level { LevelStyle, split_level, style_of }
 import ./problem { Problem }
@@ -7,7 +8,9 @@ import ./problem { Problem }
 // `parent` is the position of the row that this one goes inside.
 pub data Row { line: Int, entry: Entry, parent: Size? = none }
 
-pub data Outline { rows: List<Row> }
+pub data Declaration { convention: Convention, line: Int }
+
+pub data Outline { declaration: Declaration?, rows: List<Row> }
 
 pub fn Outline.parse(report: [u8]) -> Outline fails Problem {
   var reader = Reader {}
@@ -19,7 +22,7 @@ pub fn Outline.parse(report: [u8]) -> Outline fails Problem {
 
   if reader.rows.is_empty() { fail Problem(:empty, [], "the report lists no parts") }
   for at, parent in parents_of(reader.levels) { reader.rows[at].parent = parent }
-  Outline { rows: take reader.rows }
+  Outline { declaration: reader.declaration, rows: take reader.rows }
 }
 
 // A line may end with LF, CR LF or CR.
@@ -45,11 +48,23 @@ fn with_plain_spaces(text: Str) -> Text {
 // What the first part's line sets for the rest of the report.
 data Layout { style: LevelStyle, margin: Size }
 
-type Reader { layout: Layout? = none, rows: List<Row> = [], levels: List<Size> = [] }
+type Reader {
+  declaration: Declaration? = none,
+  layout: Layout? = none,
+  rows: List<Row> = [],
+  levels: List<Size> = [],
+}
 
 fn Reader.add_line(edit self, text: Str, line: Int) fails Problem {
   content = text.trim()
   if is_decoration(content) { return }
+
+  // A later declaration might be meant for only some of the rows, so it's left to be refused.
+  if @rows.is_empty() and @declaration is none and parse_declaration(content) is some(convention) {
+    @declaration = Declaration { convention, line }
+    return
+  }
+
   if not content.starts_with(".") and is_see_above(content) { return @mark_see_above(none, line) }
 
   margin = text.size - text.trim_start().size
