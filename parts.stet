@@ -5,14 +5,19 @@ import big { Nat }
 import ./core/catalog { Catalog }
 import ./core/choice { Reading, combine_choices, interpret }
 import ./core/convention as conventions
+import ./core/level
 import ./core/outline { Outline }
 import ./core/problem as problems
 import ./core/quantity { Quantity }
 import ./core/structure as structures
+import ./core/writer
 
 pub type Convention = conventions.Convention
+pub type Form = writer.Form
+pub type LevelStyle = level.LevelStyle
 pub type Problem = problems.Problem
 pub type ProblemKind = problems.ProblemKind
+pub type WriteOptions = writer.WriteOptions
 
 // In lowest terms, so a whole number has a denominator of 1.
 pub data Fraction { numerator: Int, denominator: Int }
@@ -54,6 +59,23 @@ export fn PartsList.parts(self) -> List<Part> {
 // Returns how much of each basic part the whole report needs, in order of part number.
 export fn PartsList.totals(self) -> List<Item> {
   @reading.structure.totals().map(need => item(need.number, need.quantity))
+}
+
+// Returns the list as a report, whose first line states its convention.
+export fn PartsList.write(self, options: WriteOptions) -> Text fails Problem {
+  claim if succeeds {
+    @has_same_totals_as(result) and result.size <= options.max_bytes
+  }
+
+  // Orders are placed from this report, so it's read back before anyone sees it.
+  report = writer.write_report(@reading.structure, options)
+  if not @has_same_totals_as(report) { panic("a rewritten report has different totals") }
+  report
+}
+
+fn PartsList.has_same_totals_as(self, report: Str) -> Bool {
+  other = read_report(report, none) catch _ { return false }
+  other.reading.structure.totals() == @reading.structure.totals()
 }
 
 fn PartsList.items(self, components: [structures.Component]) -> List<Item> {

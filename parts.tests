@@ -58,3 +58,48 @@ test "a convention can only be stated once, before the parts" {
   report = each("A 1\nQuantities: total\nB 1", "Quantities: per parent\nQuantities: total\nB 1")
   expect read_report(report, none) fails Problem { kind: :bad_line, lines: [2], .. }
 }
+
+fn options(form: Form, convention: Convention, levels: LevelStyle) -> WriteOptions {
+  WriteOptions { form, convention, levels, max_bytes: 1_000_000 }
+}
+
+test "an abbreviated report lists each assembly once" {
+  expect read_report(bicycle, none).write(options(:abbreviated, :per_parent, :dots)) == """
+    Quantities: per parent
+    BIKE  1  Touring bicycle
+    .WHEEL  2  Road wheel
+    ..SPOKE  36
+    ..TAPE  1.9  m Rim tape
+    .SPARES  1
+    ..WHEEL  1  see above
+    .."M5 NUT"  4
+    .TRAILER  1
+    ..WHEEL  2  see above
+
+    """
+}
+
+test "an expanded report lists an assembly at every use" {
+  list = read_report("A 2\n.W 3\n..X 0.5\n.B 5\n..W 1 see above", :per_parent)
+  expect list.write(options(:expanded, :total, :numbers))
+    == "Quantities: total\n0  A  2\n1  W  6\n2  X  3\n1  B  10\n2  W  10\n3  X  5\n"
+}
+
+test "a part number that could be misread is quoted" {
+  number = each(`"0"`, `"10"`, `".5IN"`, `"#"`, `"see above"`, `"""A"""`, `" A "`, `"-"`)
+  report = "Quantities: total\n{number}  1\n"
+  expect read_report(report, none).write(options(:expanded, :total, :dots)) == report
+}
+
+test "a report may be exactly max_bytes long, and no longer" {
+  list = read_report("X 1", none)
+  exact = WriteOptions { ..options(:expanded, :total, :dots), max_bytes: 23 }
+  expect list.write(exact) == "Quantities: total\nX  1\n"
+  expect list.write(WriteOptions { ..exact, max_bytes: 22 }) fails Problem { kind: :too_large, .. }
+}
+
+test "the check on a rewritten report rejects other totals, and text that needs a choice" {
+  list = read_report("W 2\n.X 6", :per_parent)
+  expect list.has_same_totals_as("X 12")
+  expect not list.has_same_totals_as(each("X 6", "Y 12", "X 12\nY 1", "W 2\n.X 6", ""))
+}

@@ -1,6 +1,6 @@
 // The two meanings that a report's quantities can have.
 
-import ./quantity { Quantity }
+import ./quantity { Quantity, factor_cancels }
 
 pub type Convention =
   // How many go into one of the assembly above.
@@ -19,6 +19,36 @@ pub fn Convention.in_one_parent(self, written: Quantity, parent: Quantity) -> Qu
   match self {
     :per_parent => written
     :total => written.divided_by(parent)
+  }
+}
+
+// Returns the quantity for a part's line, given how many go into one parent, and the quantity on
+// the parent's line.
+pub fn Convention.on_line(self, in_one_parent: Quantity, parent: Quantity) -> Quantity {
+  claim match self {
+    :per_parent => result == in_one_parent
+    :total => in_one_parent.times_is(parent, result)
+  }
+
+  match self {
+    :per_parent => in_one_parent
+    :total => in_one_parent.times(parent)
+  }
+}
+
+// A quantity that's written by a convention and read back by it has exactly the same value.
+pub proof fn conversion_is_exact(convention: Convention, quantity: Quantity, parent: Quantity) {
+  require not parent.is_zero()
+  claim if convention.on_line(quantity, parent) returns written {
+    if convention.in_one_parent(written, parent) returns read_back {
+      read_back.is_ratio(quantity.numerator.value(), quantity.denominator.value())
+    }
+  }
+
+  if convention is :total and convention.on_line(quantity, parent) returns written {
+    if convention.in_one_parent(written, parent) returns read_back {
+      factor_cancels(read_back, quantity, parent, written)
+    }
   }
 }
 

@@ -1,6 +1,7 @@
 // What a line says after its level, such as `WHEEL 2 Road wheel (see above)`.
 
 import unicode
+import ./level { looks_like_a_level }
 import ./problem { Problem }
 import ./quantity { Quantity }
 
@@ -38,6 +39,15 @@ fn find_see_above(words: [Str]) -> Size? {
 
 fn is_word(written: Str, word: Str) -> Bool {
   written.trim_chars(punctuation).equals_no_case_ascii(word)
+}
+
+// Returns a part number as a report has it, which is in quotes if it could be misread.
+pub fn spell_number(number: Str) -> Text {
+  if begins_like_a_number(number) and not number.has(' ') and not looks_like_a_level(number) {
+    return number
+  }
+
+  `"` + number.replace(`"`, `""`) + `"`
 }
 
 // Returns the part number that the text begins with, and the rest of the text.

@@ -10,6 +10,14 @@ pub type LevelStyle =
   // `2 SPOKE` or `..2 SPOKE`
   | numbers
 
+// Returns what a line at this level begins with.
+pub fn LevelStyle.mark(self, level: Size) -> Text {
+  match self {
+    :dots => ".".repeat(level)
+    :numbers => "{level}  "
+  }
+}
+
 pub fn style_of(text: Str) -> LevelStyle {
   if looks_like_a_level(first_word(split_dots(text).1)) { :numbers } else { :dots }
 }

@@ -1,4 +1,4 @@
-// Why a report was refused.
+// Why a report couldn't be read or written.
 
 pub type ProblemKind =
   // A line isn't a part number followed by a quantity.
@@ -19,6 +19,8 @@ pub type ProblemKind =
   | must_choose
   // The report rules out the convention that was chosen.
   | wrong_convention
+  // The report to write would be longer than the caller allowed.
+  | too_large
 
 // `lines` are the report's lines that are involved, counted from 1 and in ascending order.
 // `message` is for a planner to read.

@@ -21,6 +21,19 @@ pub spec fn Quantity.times_is(self, factor: Quantity, product: Quantity) -> Bool
   )
 }
 
+// Two quantities are equal if one factor takes both to the same product.
+pub proof fn factor_cancels(a: Quantity, b: Quantity, factor: Quantity, product: Quantity) {
+  require factor.numerator.value() > 0, a.times_is(factor, product), b.times_is(factor, product)
+  claim a.is_ratio(b.numerator.value(), b.denominator.value())
+
+  scale = factor.numerator.value() * product.denominator.value()
+  target = product.numerator.value() * factor.denominator.value()
+  prove a.numerator.value() * scale == target * a.denominator.value()
+  prove b.numerator.value() * scale == target * b.denominator.value()
+  prove a.numerator.value() * b.denominator.value() * scale
+    == b.numerator.value() * a.denominator.value() * scale
+}
+
 pub fn Quantity.whole(count: u64) -> Quantity {
   claim result.numerator.value() == count and result.denominator.value() == 1
 

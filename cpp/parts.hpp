@@ -2,6 +2,7 @@
 // ordinary C++ ones, and its failures into exceptions.
 #pragma once
 
+#include <algorithm>
 #include <cstdint>
 #include <memory>
 #include <new>
@@ -25,6 +26,24 @@ enum class Convention : std::uint8_t {
   total = parts_Convention_total,            // How many the finished product needs at this place.
 };
 
+enum class Form : std::uint8_t {
+  expanded = parts_Form_expanded,        // An assembly's contents are listed wherever it's used.
+  abbreviated = parts_Form_abbreviated,  // They're listed once, and later uses say "see above".
+};
+
+enum class LevelStyle : std::uint8_t {
+  dots = parts_LevelStyle_dots,
+  numbers = parts_LevelStyle_numbers,
+};
+
+struct WriteOptions {
+  Form form = Form::abbreviated;
+  Convention convention = Convention::per_parent;
+  LevelStyle levels = LevelStyle::dots;
+  // The longest report to write. A few hundred lines can expand to more than any machine holds.
+  std::size_t max_bytes = 64 << 20;
+};
+
 // parts.h describes each of these.
 enum class ProblemKind : std::uint8_t {
   bad_line = parts_ProblemKind_bad_line,
@@ -36,9 +55,10 @@ enum class ProblemKind : std::uint8_t {
   zero_assembly = parts_ProblemKind_zero_assembly,
   must_choose = parts_ProblemKind_must_choose,
   wrong_convention = parts_ProblemKind_wrong_convention,
+  too_large = parts_ProblemKind_too_large,
 };
 
-// Why a report was refused. what() is for a planner to read.
+// Why a report couldn't be read or written. what() is for a planner to read.
 struct Problem : std::runtime_error {
   Problem(ProblemKind kind, std::vector<std::int64_t> lines, const std::string &message)
       : std::runtime_error(message), kind(kind), lines(std::move(lines)) {}
@@ -166,6 +186,22 @@ class PartsList {
 
   // How much of each basic part the whole report needs, in order of part number.
   std::vector<Item> totals() const { return fetch<parts_ItemList>(parts_try_PartsList_totals); }
+
+  // The list as a report, whose first line states its convention. Throws a Problem if that would
+  // be longer than options.max_bytes.
+  std::string write(const WriteOptions &options = {}) const {
+    parts_WriteOptions wanted{};
+    wanted.form = parts_Form(options.form);
+    wanted.convention = parts_Convention(options.convention);
+    wanted.levels = parts_LevelStyle(options.levels);
+    // The library's sizes end at 2^56, and SIZE_MAX is a natural way to ask for no limit.
+    wanted.max_bytes = std::min<std::uint64_t>(options.max_bytes, std::uint64_t{1} << 56);
+
+    detail::Heap heap(max_memory_);
+    auto result = heap.call<parts_TextOrProblem>(parts_try_PartsList_write, &list_, &wanted);
+    if (result.kind == parts_TextOrProblem_failed) throw detail::convert(result.failed);
+    return detail::convert(result.ok);
+  }
 
  private:
   // A call that stops loses its heap, so it's never given the list's own.

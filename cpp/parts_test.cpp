@@ -91,6 +91,28 @@ static void problems_have_their_lines() {
   }
 }
 
+static void writes_the_list_back() {
+  PartsList list(cart);
+  EXPECT(list.write() ==
+         "Quantities: per parent\n"
+         "CART  1\n"
+         ".WHEEL  3  Rubber wheel\n"
+         "..SPOKE  8\n"
+         "..PAINT  1/3\n"
+         ".SPARES  1\n"
+         "..WHEEL  1  see above\n");
+
+  parts::WriteOptions options{parts::Form::expanded, Convention::total, parts::LevelStyle::numbers};
+  options.max_bytes = SIZE_MAX;
+  std::string expanded = list.write(options);
+  EXPECT(expanded.find("\n2  SPOKE  24\n") != std::string::npos);
+  EXPECT(expanded.find("\n3  SPOKE  8\n") != std::string::npos);
+  EXPECT(listed(PartsList(expanded).totals()) == listed(list.totals()));
+
+  options.max_bytes = 50;
+  EXPECT(thrown_by<parts::Problem>([&] { list.write(options); }).kind == ProblemKind::too_large);
+}
+
 static void a_list_outlives_its_report_and_its_copies() {
   std::optional<PartsList> original(std::string{cart});
   PartsList copy = *original;
@@ -130,6 +152,7 @@ int main() {
   reads_assemblies_and_totals();
   the_caller_chooses();
   problems_have_their_lines();
+  writes_the_list_back();
   a_list_outlives_its_report_and_its_copies();
   running_out_of_memory_loses_nothing();
   threads_share_a_list();
