@@ -1,0 +1,218 @@
+// Makes up products, prints them as a supplier would, and compares what the library reads with the
+// product itself. The model is in plain Ints, and calls nothing of the library's.
+
+import ../parts {
+  Convention, Form, Item, LevelStyle, PartsList, Problem, WriteOptions, read_report,
+}
+
+const part_count = 6
+
+type PartIndex = Int where 0 <= it < part_count
+type Count = Int where 0 <= it <= 3
+
+// `uses[a][b]` is how many of part b go into one of part a. Only b > a counts, so nothing contains
+// itself. Part 0 is the finished product.
+data Product { uses: [[Count; part_count]; part_count], batch: Count }
+
+fn Product.count(self, assembly: Int, part: Int) -> Int {
+  if part > assembly { @uses[assembly][part] } else { 0 }
+}
+
+fn Product.inside(self, assembly: Int) -> List<Int> {
+  range_of_parts().filter(part => @count(assembly, part) > 0)
+}
+
+fn range_of_parts() -> List<Int> { List.filled_by(part_count, part => part) }
+
+// How many of `part` are in one of `assembly`, at any depth.
+fn Product.needs(self, assembly: Int, part: Int) -> Int {
+  if assembly == part { return 1 }
+  @inside(assembly).sum(inner => @count(assembly, inner) * @needs(inner, part))
+}
+
+fn Product.totals(self) -> List<Text> {
+  range_of_parts()
+    .filter(part => @inside(part).is_empty() and @needs(0, part) > 0)
+    .map(part => "{(@batch + 1) * @needs(0, part)} P{part}")
+}
+
+data Line { level: Int, part: Int, quantity: Int, says_see_above: Bool }
+data Style { convention: Convention, form: Form, levels: LevelStyle }
+
+fn Product.lines(self, style: Style) -> List<Line> {
+  var lines = List<Line>()
+  top = Line { level: 0, part: 0, quantity: @batch + 1, says_see_above: false }
+  @add_lines(edit lines, top, style)
+  lines
+}
+
+fn Product.add_lines(self, edit lines: List<Line>, line: Line, style: Style) {
+  is_repeat = lines.any(earlier => earlier.part == line.part) and not @inside(line.part).is_empty()
+  if is_repeat and style.form is :abbreviated {
+    return lines.push(Line { ..line, says_see_above: true })
+  }
+
+  lines.push(line)
+  for part in @inside(line.part) {
+    quantity = @count(line.part, part) * if style.convention is :total { line.quantity } else { 1 }
+    @add_lines(edit lines, Line { ..line, level: line.level + 1, part, quantity }, style)
+  }
+}
+
+fn printed(lines: [Line], style: Style) -> Text {
+  lines
+    .map(line => {
+      level = if style.levels is :dots { ".".repeat(line.level) } else { "{line.level}  " }
+      "{level}P{line.part}  {line.quantity}{if line.says_see_above { "  see above" } else { "" }}\n"
+    })
+    .join("")
+}
+
+// The quantities on the lines that are directly inside the one at this position.
+fn quantities_inside(lines: [Line], at: Int) -> List<Int> {
+  below = lines[at + 1..]
+  end = below.find_where(line => line.level <= lines[at].level) else below.size
+  below[..end].filter(line => line.level == lines[at].level + 1).map(line => line.quantity)
+}
+
+fn fits(lines: [Line], convention: Convention) -> Bool {
+  for a, first in lines {
+    for b, second in lines {
+      if first.part != second.part or first.says_see_above or second.says_see_above { continue }
+
+      (x, y) = if convention is :total { (second.quantity, first.quantity) } else { (1, 1) }
+      if quantities_inside(lines, a).map(n => n * x)
+          != quantities_inside(lines, b).map(n => n * y) {
+        return false
+      }
+    }
+  }
+
+  true
+}
+
+// What should come of reading these lines with no choice.
+fn expected_outcome(lines: [Line]) -> Text {
+  var choice_matters = false
+  for at, line in lines {
+    if line.quantity != 1 and not quantities_inside(lines, at).is_empty() { choice_matters = true }
+  }
+
+  match (fits(lines, :per_parent), fits(lines, :total)) {
+    (true, true) => if choice_matters { "must_choose" } else { "either" }
+    (true, false) => "per_parent"
+    (false, true) => "total"
+    (false, false) => "conflict"
+  }
+}
+
+fn outcome(report: Str) -> Text {
+  list = read_report(report, none) catch problem { return "{problem.kind.name}" }
+  if list.convention() is some(convention) { "{convention.name}" } else { "either" }
+}
+
+fn listed(items: [Item]) -> List<Text> { items.map(item => "{item.amount.text} {item.number}") }
+
+fn expect_to_be(list: PartsList, product: Product) {
+  expect listed(list.totals()) == product.totals()
+  for part in list.parts() {
+    index = part.number[1..].to_int() else panic("a part is P and a digit")
+    expect listed(part.components)
+      == product.inside(index).map(inner => "{product.count(index, inner)} P{inner}")
+  }
+}
+
+test "a report is read as the product that it came from" (product: Product, style: Style) {
+  lines = product.lines(style)
+  report = printed(lines, style)
+  expect_to_be(read_report(report, style.convention), product)
+  expect outcome(report) == expected_outcome(lines)
+  if outcome(report) != "must_choose" { expect_to_be(read_report(report, none), product) }
+}
+
+test "any style is rewritten as any other" (product: Product, from: Style, to: Style) {
+  list = read_report(printed(product.lines(from), from), from.convention)
+  options = WriteOptions {
+    form: to.form,
+    convention: to.convention,
+    levels: to.levels,
+    max_bytes: 9999,
+  }
+
+  report = list.write(options)
+  expect report.cut('\n').1 == printed(product.lines(to), to)
+  expect_to_be(read_report(report, none), product)
+}
+
+test "a mistyped quantity is judged as the model does" (product: Product, style: Style, at: u8) {
+  var lines = product.lines(style)
+  lines[at % lines.size].quantity += 1
+  expect outcome(printed(lines, style)) == expected_outcome(lines)
+}
+
+test "putting the product inside any of its parts is caught" (
+  product: Product,
+  style: Style,
+  at: u8,
+) {
+  var lines = product.lines(style)
+  host = at % lines.size
+  lines[host].says_see_above = false
+  lines.insert(host + 1, Line {
+    level: lines[host].level + 1,
+    part: 0,
+    quantity: 1,
+    says_see_above: true,
+  })
+
+  _ = read_report(printed(lines, style), none) catch problem {
+    expect problem.kind is :contains_itself
+    expect [1, host + 1, host + 2].all(line => problem.lines.has(line))
+    return
+  }
+
+  panic("it was accepted")
+}
+
+// The pieces that mean something to the reader, for lines that try its corners.
+const pieces: List<Text> = [
+  " ", "\t", ".", "\"", "0", "1", "2", "10", "1/3", "0.5", "A", "B", "é", "#", "-", "m", "cm",
+  "see", "above", "see above", "Part", "Qty", "Quantities: total", "\r", "\n",
+]
+
+type Piece = Int where 0 <= it < 25
+type Pieces = List<Piece> where it.size <= 4
+
+data OddRow {
+  is_inside: Bool,
+  is_quoted: Bool,
+  number: Pieces,
+  quantity: Count,
+  description: Pieces,
+}
+
+type OddRows = List<OddRow> where it.size <= 3
+
+test "whatever can be read can be rewritten, and keeps its parts" (rows: OddRows, to: Style) {
+  var report = "0 TOP 3\n"
+  for row in rows {
+    text = row.number.map(piece => pieces[piece]).join("")
+    number = if row.is_quoted { "\"{text.replace("\"", "\"\"")}\"" } else { text }
+    description = row.description.map(piece => pieces[piece]).join(" ")
+    report.add("{if row.is_inside { 1 } else { 0 }} {number} {row.quantity} {description}\n")
+  }
+
+  list = read_report(report, :total) catch _ { return }
+  options = WriteOptions {
+    form: to.form,
+    convention: to.convention,
+    levels: to.levels,
+    max_bytes: 9999,
+  }
+
+  expect summary(read_report(list.write(options), none)) == summary(list)
+}
+
+fn summary(list: PartsList) -> List<(Text, Text, List<Text>)> {
+  list.parts().map(part => (part.number, part.description, listed(part.components))).sorted()
+}
