@@ -12,3 +12,6 @@ compile() {
 
 compile -fsanitize=address,undefined -fno-sanitize-recover=all cpp/parts_test.cpp -o $built/parts_test
 $built/parts_test
+
+compile cpp/planner.cpp -o $built/planner
+cpp/planner_test.sh $built/planner

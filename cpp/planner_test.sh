@@ -1,0 +1,34 @@
+#!/bin/sh
+# Tests the small caller, whose path is the argument. It runs in the package's folder.
+set -eu
+
+planner=$1
+work=$(mktemp -d)
+trap 'rm -r "$work"' EXIT
+
+# expect CODE TEXT ARGUMENT... runs the planner, and compares its exit code and all that it prints.
+expect() {
+  wanted_code=$1 wanted_text=$2 code=0
+  shift 2
+  "$planner" "$@" >"$work/printed" 2>&1 || code=$?
+  printf '%b' "$wanted_text" | diff - "$work/printed"
+  [ $code = "$wanted_code" ] || { echo "planner $*: exited with $code"; exit 1; }
+}
+
+bicycle_totals='FRAME\t1\nRIM\t3\nSPOKE\t114\nTAPE\t5.7\n'
+expect 0 "$bicycle_totals" totals samples/bicycle.txt
+"$planner" abbreviate samples/bicycle.txt >"$work/short"
+"$planner" expand "$work/short" --write-totals --numbers >"$work/long"
+expect 0 "$bicycle_totals" totals "$work/long"
+
+expect 3 "samples/trailer.txt: lines 2, 3: choose a convention: one AXLE has 4 WHEEL if the \
+quantities are per parent, or 2 if they're totals
+Run this again with --per-parent or --total.\n" totals samples/trailer.txt
+expect 0 'NUT\t180\n' totals samples/trailer.txt --per-parent
+expect 0 'NUT\t25\n' totals samples/trailer.txt --total
+expect 0 'Quantities: total\n0  TRAILER  1\n1  AXLE  2\n2  WHEEL  4\n3  NUT  20\n1  WHEEL  1\n2  NUT  5\n' \
+  expand samples/trailer.txt --total --write-totals --numbers
+
+printf 'A 1\n.B 1\n..A 1\n' >"$work/cycle"
+expect 1 "$work/cycle: lines 1, 2, 3: A contains itself: A > B > A\n" totals "$work/cycle"
+expect 1 "$work/missing: can't open it\n" totals "$work/missing"
