@@ -15,3 +15,4 @@ $built/parts_test
 
 compile cpp/planner.cpp -o $built/planner
 cpp/planner_test.sh $built/planner
+cpp/large_test.sh $built/planner

@@ -1,0 +1,43 @@
+#!/bin/sh
+# Runs very long, deep and repetitive reports through the small caller, whose path is the argument.
+set -eu
+
+planner=$1
+work=$(mktemp -d)
+trap 'rm -r "$work"' EXIT
+
+# A million lines: 10,000 uses of 100 assemblies, in totals. Each part is needed 55,000 times.
+awk 'BEGIN {
+  print "TOP 1"
+  for (use = 0; use < 10000; use++) {
+    count = int(use / 100) % 10 + 1
+    print ".A" use % 100, count
+    for (part = 0; part < 99; part++) print "..P" part, count, "A basic part"
+  }
+}' >"$work/long"
+"$planner" abbreviate "$work/long" >"$work/short"
+"$planner" totals "$work/short" >"$work/totals"
+[ "$(wc -l <"$work/totals")" -eq 99 ]
+[ "$(cut -f2 "$work/totals" | sort -u)" = 55000 ]
+
+# 100,000 levels, which would overflow the stack if anything recursed on them.
+awk 'BEGIN { for (level = 0; level < 100000; level++) print level, "P" level, 1 }' >"$work/deep"
+"$planner" expand "$work/deep" --numbers >"$work/rewritten"
+[ "$(tail -n 1 "$work/rewritten")" = "99999  P99999  1" ]
+
+echo "100000 P0 1" >>"$work/deep"
+if "$planner" totals "$work/deep" 2>"$work/error"; then exit 1; fi
+grep -q "100000, 100001: P0 contains itself: P0 > P1 > " "$work/error"
+
+# 1,000 lines that would expand to 2^200.
+awk 'BEGIN {
+  print "P0 1\n.X 1"
+  for (n = 1; n <= 200; n++) {
+    inner = "..P" (n - 1) " 1 see above"
+    print "P" n " 1\n.L" n " 1\n" inner "\n.R" n " 1\n" inner
+  }
+}' >"$work/doubling"
+"$planner" abbreviate "$work/doubling" >"$work/rewritten"
+[ "$(wc -l <"$work/rewritten")" -eq 1003 ]
+if "$planner" expand "$work/doubling" 2>"$work/error"; then exit 1; fi
+grep -q "longer than max_bytes" "$work/error"
