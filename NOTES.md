@@ -22,4 +22,21 @@
 5. An assembly with two conflicting definitions is refused, and I'm told the lines.
 6. An abbreviated report lists each assembly's contents once, and an expanded one lists them at
    every use.
-7. No report, however damaged, deep or repetitive, brings the planning system down.
+7. A damaged, deep or very repetitive report gives me an answer or an error, and not a crash.
+
+## Other rules
+- Part numbers are compared exactly, so `wheel` and `WHEEL` are two parts.
+- A report may have several top-level parts. Its totals cover all of them.
+- Lines for the same part in one assembly are added up, and written as one line.
+- Two listings of an assembly agree whatever the order of their lines.
+- The caller has to choose if the conventions give different assemblies, even with the same totals.
+- "see above" is accepted if the definition is below, or is of a basic part. It's refused if there's
+  no definition, or if the line has contents too. Text after it is dropped.
+- A basic part may have a quantity of 0. An assembly may not.
+- A part keeps one description, which is the first that begins with a unit, or else the first.
+  Comments and headings aren't written back.
+- Units are never converted. A part whose descriptions begin with two different units is refused,
+  but only the abbreviations in core/units.stet are recognized.
+- A level may not jump by more than one, or be lower than the first part's. Indenting by spaces
+  alone is refused, and so are outline numbers such as `1.2`.
+- Only one problem is reported at a time. A cycle is reported ahead of a conflict in quantities.
