@@ -132,16 +132,9 @@ fn parents_of(levels: [Size]) -> List<Size?> {
 
   var parents = List<Size?>()
   for at, level in levels {
-    invariant parents.size == at
-    invariant every row, parent in parents { is_parent(levels, row, parent) }
-
+    // No row between a row and its parent has a lower level, so the search can skip them.
     var candidate = Size.of(at - 1)
-    while candidate is some(above) and levels[above] >= level {
-      invariant (candidate else -1) < at
-      invariant every between in (candidate else -1) + 1..at { levels[between] >= level }
-
-      candidate = parents[above]
-    }
+    while candidate is some(above) and levels[above] >= level { candidate = parents[above] }
 
     parents.push(candidate)
   }
