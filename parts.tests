@@ -103,3 +103,48 @@ test "the check on a rewritten report rejects other totals, and text that needs 
   expect list.has_same_totals_as("X 12")
   expect not list.has_same_totals_as(each("X 6", "Y 12", "X 12\nY 1", "W 2\n.X 6", ""))
 }
+
+test "a page line doesn't take in the parts below it" {
+  list = read_report("BIKE 1\n.WHEEL 2\n..RIM 1\nPage 2 of 3\n.SEAT 1", :per_parent)
+  expect listed(list.totals()) == "2 RIM, 1 SEAT"
+  expect listed(list.top_level()) == "1 BIKE"
+}
+
+test "page lines add nothing to the totals, and raise no question" {
+  (report, totals) = each(
+    ("BIKE 1\n.SEAT 1\nPage 1 of 1", "1 SEAT"),
+    ("BIKE 1\n.FRAME 1\nPAGE 1/2\n.SEAT 1\nSheet 2 of 2  Acme Cycles", "1 FRAME, 1 SEAT"),
+    ("A 1\n.W 1\n..S 3\n.K 1\n..W 1\nPage 2\nsee above", "6 S"),
+  )
+  expect listed(read_report(report, none).totals()) == totals
+}
+
+test "page lines are skipped in a numbered report" {
+  report = "Page 1\n0 BIKE 1\n1 WHEEL 2\n     Page 2\n2 RIM 1"
+  expect listed(read_report(report, :per_parent).totals()) == "2 RIM"
+}
+
+test "a page line counts in line numbers" {
+  expect read_report("A 1\n.B 1\nPage 2\n..A 1 see above", none) fails Problem {
+    kind: :contains_itself,
+    lines: [1, 2, 4],
+    ..,
+  }
+}
+
+test "a top-level part called Page survives every way of writing it" {
+  list = read_report("\"Page\" 2\n.CLIP 3", :per_parent)
+  expect listed(list.totals()) == "6 CLIP"
+
+  report = list.write(options(each(Form.all), each(Convention.all), each(LevelStyle.all)))
+  read_back = read_report(report, none)
+  expect listed(read_back.top_level()) == "2 Page"
+  expect listed(read_back.parts()[0].components) == "3 CLIP"
+}
+
+test "Page and Sheet are part numbers on any other line" {
+  list = read_report("BOOK 1\n.Page 40\nSHEET 2 Steel", none)
+  expect listed(list.totals()) == "40 Page, 2 SHEET"
+  expect list.write(options(:expanded, :total, :dots))
+    == "Quantities: total\nBOOK  1\n.Page  40\nSHEET  2  Steel\n"
+}
