@@ -39,6 +39,10 @@ fn Product.totals(self) -> List<Text> {
 data Line { level: Int, part: Int, quantity: Int, says_see_above: Bool }
 data Style { convention: Convention, form: Form, levels: LevelStyle }
 
+fn Style.options(self) -> WriteOptions {
+  WriteOptions { form: @form, convention: @convention, levels: @levels, max_bytes: 9999 }
+}
+
 fn Product.lines(self, style: Style) -> List<Line> {
   var lines = List<Line>()
   top = Line { level: 0, part: 0, quantity: @batch + 1, says_see_above: false }
@@ -132,14 +136,7 @@ test "a report is read as the product that it came from" (product: Product, styl
 
 test "any style is rewritten as any other" (product: Product, from: Style, to: Style) {
   list = read_report(printed(product.lines(from), from), from.convention)
-  options = WriteOptions {
-    form: to.form,
-    convention: to.convention,
-    levels: to.levels,
-    max_bytes: 9999,
-  }
-
-  report = list.write(options)
+  report = list.write(to.options())
   expect report.cut('\n').1 == printed(product.lines(to), to)
   expect_to_be(read_report(report, none), product)
 }
@@ -203,16 +200,156 @@ test "whatever can be read can be rewritten, and keeps its parts" (rows: OddRows
   }
 
   list = read_report(report, :total) catch _ { return }
-  options = WriteOptions {
-    form: to.form,
-    convention: to.convention,
-    levels: to.levels,
-    max_bytes: 9999,
-  }
-
-  expect summary(read_report(list.write(options), none)) == summary(list)
+  expect summary(read_report(list.write(to.options()), none)) == summary(list)
 }
 
 fn summary(list: PartsList) -> List<(Text, Text, List<Text>)> {
   list.parts().map(part => (part.number, part.description, listed(part.components))).sorted()
+}
+
+// A mistake that a supplier might make on one line.
+type Flaw = other_quantity | zero | negative | other_part | too_deep | false_reference
+
+// A report as it would be on one long page.
+data Document {
+  product: Product,
+  style: Style,
+  flaw: (Flaw, u8)?,
+  states_convention: Bool,
+  wraps_see_above: Bool,
+  has_margin: Bool,
+}
+
+fn Document.rows(self) -> List<Text> {
+  var lines = @product.lines(@style)
+  if @flaw is some((flaw, at)) {
+    edit line = lines[at % lines.size]
+    match flaw {
+      :other_quantity => line.quantity += 1
+      :zero => line.quantity = 0
+      :negative => line.quantity = -1
+      :other_part => line.part = 0
+      :too_deep => line.level += 2
+      :false_reference => line.says_see_above = true
+    }
+  }
+
+  var text = printed(lines, @style)
+  if @wraps_see_above { text = text.replace("  see above", "\nsee above") }
+  if @states_convention {
+    text = "Quantities: {if @style.convention is :total { "total" } else { "per parent" }}\n{text}"
+  }
+
+  text.lines().map(row => if @has_margin { "  {row}" } else { "{row}" })
+}
+
+type PageForm = page | page_with_slash | sheet
+
+table Digits | written: Str {
+  one        | "1"
+  two        | "2"
+  zero       | "0"
+  padded     | "007"
+  beyond_int | "99999999999999999999"
+}
+
+table Gap  | written: Str {
+  space    | " "
+  spaces   | "   "
+  tab      | "\t"
+  no_break | "\u{a0}"
+}
+
+table Remark  | written: Str {
+  nothing     | ""
+  page_count  | "of 3"
+  supplier    | "Acme Cycles, Köln"
+  reference   | "see above"
+  like_a_part | ".P1 2"
+}
+
+// The bits of `capitals` say which letters are in upper case.
+data PageLine {
+  form: PageForm,
+  n: Digits,
+  m: Digits,
+  capitals: u8,
+  indent: Gap?,
+  gap: Gap,
+  remark: Remark,
+}
+
+fn PageLine.printed(self) -> Text {
+  words = match @form {
+    :page => "page {@n.written}"
+    :page_with_slash => "page {@n.written}/{@m.written}"
+    :sheet => "sheet {@n.written} of {@m.written}"
+  }
+
+  letters = List.filled_by(words.size, at => {
+    letter = words[at..at + 1]
+    if (@capitals >> (at % 8)) & 1 == 1 { letter.upper_ascii() } else { "{letter}" }
+  })
+
+  line = "{letters.join("")} {@remark.written}".trim_end().replace(" ", @gap.written)
+  "{@indent?.written else ""}{line}"
+}
+
+data PageBreak { place: u8, line: PageLine }
+
+// `row` is the line's position among the document's rows, if it's one of them.
+data PrintedLine { text: Text, row: Int? }
+
+fn paginated(rows: [Text], breaks: [PageBreak]) -> List<PrintedLine> {
+  var lines = List.filled_by(rows.size, row => PrintedLine { text: rows[row], row })
+  for page_break in breaks {
+    at = page_break.place % (lines.size + 1)
+    lines.insert(at, PrintedLine { text: page_break.line.printed(), row: none })
+  }
+
+  lines
+}
+
+// What a caller learns from these lines, with each line number turned into the row that's there.
+fn findings(lines: [PrintedLine], chosen: Convention?) -> Text {
+  list = read_report(lines.map(line => line.text).join("\n"), chosen) catch problem {
+    return "{problem.kind.name} in rows {problem.lines.map(line => lines[line - 1].row else -1)}"
+  }
+
+  rows = list.parts().map(part => lines[part.line - 1].row else -1)
+  convention = list.convention()?.name else "either"
+  "{convention} {listed(list.top_level())} {listed(list.totals())} {summary(list)} in rows {rows}"
+}
+
+test "wherever the pages break, the answer is the same" (
+  document: Document,
+  breaks: List<PageBreak>,
+  chosen: Convention?,
+) {
+  rows = document.rows()
+  expect findings(paginated(rows, breaks), chosen) == findings(paginated(rows, []), chosen)
+}
+
+test "a part that looks like a page line is kept, however it's marked and rewritten" (
+  page_line: PageLine,
+  to: Style,
+) {
+  plain = page_line.printed().replace("\t", " ").replace("\u{a0}", " ")
+  words = plain.words().list()
+
+  // An assembly can't have a quantity of 0, or both contents and "see above".
+  if words[1].split('/').has("0") or page_line.remark is :reference { return }
+
+  number = words[0]
+  rest = words[1..].join(" ")
+  report = each(
+    "\"{number}\" {rest}\n.CLIP 3",
+    ".{number} {rest}\n..CLIP 3",
+    "0 {number} {rest}\n1 CLIP 3",
+  )
+  list = read_report(report, :per_parent)
+  expect list.top_level().map(item => item.number) == ["{number}"]
+
+  read_back = read_report(list.write(to.options()), none)
+  expect read_back.top_level() == list.top_level() and summary(read_back) == summary(list)
 }
