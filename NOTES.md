@@ -23,6 +23,8 @@
 6. An abbreviated report lists each assembly's contents once, and an expanded one lists them at
    every use.
 7. A damaged, deep or very repetitive report gives me an answer or an error, and not a crash.
+8. Wherever the pages break, I get the same assemblies and totals, or the same problem about the
+   same rows.
 
 ## Other rules
 - Part numbers are compared exactly, so `wheel` and `WHEEL` are two parts.
@@ -34,7 +36,9 @@
   no definition, or if the line has contents too. Text after it is dropped.
 - A basic part may have a quantity of 0. An assembly may not.
 - A part keeps one description, which is the first that begins with a unit, or else the first.
-  Comments and headings aren't written back.
+  Comments, headings and page lines aren't written back.
+- A page line's N and M are whole words, so `Page 2.5`, `Page 2,` and `Sheet 2 of 3mm` aren't page
+  lines.
 - Units are never converted. A part whose descriptions begin with two different units is refused,
   but only the abbreviations in core/units.stet are recognized.
 - A level may not jump by more than one, or be lower than the first part's. Indenting by spaces

@@ -81,6 +81,15 @@ Blank lines, rules of `-` or `=`, headings such as `Level Part Qty Description`,
 begin with `#` and a space are skipped. Before its parts, a report may say `Quantities: per parent`
 or `Quantities: total`, as every report that the library writes does. NOTES.md has the finer rules.
 
+A *page line* has no level dots or number, and begins, after any spaces, with the words `Page N`,
+`Page N/M` or `Sheet N of M`. N and M are runs of digits, letter case doesn't matter, and further
+words may follow. Page lines are skipped anywhere, in dotted and in numbered reports, and still
+count in line numbers. With a level mark, or in double quotes, Page and Sheet are ordinary part
+numbers, as in `.Page 40` or `"Page" 2`, and `write` adds the quotes where they're needed.
+
+No other header or footer is recognized. **In a dotted report, any other unindented word followed
+by a number, such as `Rev 3`, is a top-level part,** and the dotted lines below it go inside it.
+
 ## What's proved
 These hold for every call that returns.
 - Adding, multiplying and dividing quantities is exact, and so is turning a quantity per parent into
@@ -102,6 +111,8 @@ Every report that's written is read back before it's returned. If any basic part
 ## What's only tested
 - The totals themselves, the choice of convention and the text of all eight ways of writing a list,
   against a plain model of generated products (tests/model.tests).
+- That page lines, wherever they are, change neither the answer nor the rows that a problem names,
+  and that a part called Page or Sheet survives rewriting.
 - Which lines a problem names, that only real cycles are refused, and that `0.5` and `1/2` count as
   the same quantity.
 - That damaged, long, deep and repetitive reports end in an answer or a problem.

@@ -148,3 +148,17 @@ test "Page and Sheet are part numbers on any other line" {
   expect list.write(options(:expanded, :total, :dots))
     == "Quantities: total\nBOOK  1\n.Page  40\nSHEET  2  Steel\n"
 }
+
+test "a part is quoted if its line would be a page line once it's rewritten" {
+  (line, rewritten) = each(
+    ("Page 2.0", `"Page"  2`),
+    (`"page" 2/6`, `"page"  1/3`),
+    ("Sheet 2.0 of 3 mm steel", `"Sheet"  2  of 3 mm steel`),
+  )
+  expect read_report(line, none).write(options(:expanded, :total, :dots))
+    == "Quantities: total\n{rewritten}\n"
+}
+
+test "any other unindented word and number is a top-level part" {
+  expect listed(read_report("A 1\nRev 3\n.B 1", :per_parent).top_level()) == "1 A, 3 Rev"
+}

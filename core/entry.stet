@@ -47,8 +47,10 @@ pub fn spell_number(number: Str) -> Text {
     return number
   }
 
-  `"` + number.replace(`"`, `""`) + `"`
+  in_quotes(number)
 }
+
+pub fn in_quotes(number: Str) -> Text { `"` + number.replace(`"`, `""`) + `"` }
 
 // Returns the part number that the text begins with, and the rest of the text.
 fn split_number(text: Str, line: Int) -> (Text, Str) fails Problem {

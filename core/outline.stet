@@ -3,6 +3,7 @@
 import ./convention { Convention, parse_declaration }
 import ./entry { Entry, is_see_above }
 import ./level { LevelStyle, split_level, style_of }
+import ./page { is_page_line }
 import ./problem { Problem }
 
 // `parent` is the position of the row that this one goes inside.
@@ -108,13 +109,14 @@ fn Reader.mark_see_above(edit self, level: Size?, line: Int) fails Problem {
 
 const rule_marks = ascii_set("-= ")
 
-// Blank lines, comments, rules and column headings. A comment needs its space, so that a part such
-// as #10-SCREW is never skipped.
+// Blank lines, comments, rules, column headings and page lines. A comment needs its space, so that
+// a part such as #10-SCREW is never skipped.
 fn is_decoration(text: Str) -> Bool {
   text.trim_chars(rule_marks).is_empty()
     or text == "#"
     or text.starts_with("# ")
     or is_heading(text)
+    or is_page_line(text)
 }
 
 // Headings in any other order are left to be refused, since those columns would be misread.

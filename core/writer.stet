@@ -1,8 +1,9 @@
 // Writes a structure as an indented report.
 
 import ./convention { Convention }
-import ./entry { spell_number }
+import ./entry { in_quotes, spell_number }
 import ./level { LevelStyle }
+import ./page { is_page_line }
 import ./problem { Problem }
 import ./quantity { Quantity }
 import ./structure { Component, Structure }
@@ -34,7 +35,7 @@ pub fn write_report(structure: Structure, options: WriteOptions) -> Text fails P
     quantity = options.convention.on_line(component.quantity, parent)
     says_see_above = options.form is :abbreviated and is_listed[component.part]
     remark = if says_see_above { "see above" } else { part.description[..] }
-    line = "{options.levels.mark(level)}{spell_number(part.number)}  {quantity}  {remark}"
+    line = part_line(options.levels.mark(level), part.number, quantity, remark)
     add_line(edit report, line.trim_end(), options.max_bytes)
 
     if not says_see_above and not part.components.is_empty() {
@@ -44,6 +45,12 @@ pub fn write_report(structure: Structure, options: WriteOptions) -> Text fails P
   }
 
   report
+}
+
+// A line that would be skipped as a page line has its part number in quotes.
+fn part_line(mark: Str, number: Str, quantity: Quantity, remark: Str) -> Text {
+  line = "{mark}{spell_number(number)}  {quantity}  {remark}"
+  if is_page_line(line) { "{mark}{in_quotes(number)}  {quantity}  {remark}" } else { line }
 }
 
 // The first component goes on last, so that it's written first.
