@@ -32,6 +32,11 @@ test nesting {
   "0 A 1\n1 B 1\n    (see above)" => "A, B (see above) in A"
 }
 
+test "the form feed that starts a page isn't indentation" {
+  expect nesting(each("A 1\n.B 1\n\u{c}C 1", "\u{c}A 1\n.B 1\nC 1")) == "A, B in A, C"
+  expect nesting("A 1\n\u{c}  B 1").starts_with("bad_level: line 2: show levels by dots")
+}
+
 test "a level that's unclear is refused, with its lines" {
   (report, lines) = each(
     ("A 1\n\n..B 1", "lines 1, 3: the level jumps from 0 to 2"),
