@@ -218,10 +218,15 @@ data Document {
   states_convention: Bool,
   wraps_see_above: Bool,
   has_margin: Bool,
+  has_second_product: Bool,
 }
 
 fn Document.rows(self) -> List<Text> {
   var lines = @product.lines(@style)
+  if @has_second_product {
+    lines.push(Line { level: 0, part: part_count, quantity: 1, says_see_above: false })
+  }
+
   if @flaw is some((flaw, at)) {
     edit line = lines[at % lines.size]
     match flaw {
@@ -295,7 +300,10 @@ fn PageLine.printed(self) -> Text {
   "{@indent?.written else ""}{line}"
 }
 
-data PageBreak { place: u8, line: PageLine }
+// A page may have a page line, and may begin with a form feed.
+type PageMark = line(PageLine) | form_feed
+
+data PageBreak { place: u8, mark: PageMark }
 
 // `row` is the line's position among the document's rows, if it's one of them.
 data PrintedLine { text: Text, row: Int? }
@@ -303,8 +311,13 @@ data PrintedLine { text: Text, row: Int? }
 fn paginated(rows: [Text], breaks: [PageBreak]) -> List<PrintedLine> {
   var lines = List.filled_by(rows.size, row => PrintedLine { text: rows[row], row })
   for page_break in breaks {
-    at = page_break.place % (lines.size + 1)
-    lines.insert(at, PrintedLine { text: page_break.line.printed(), row: none })
+    match page_break.mark {
+      :line(page_line) => {
+        at = page_break.place % (lines.size + 1)
+        lines.insert(at, PrintedLine { text: page_line.printed(), row: none })
+      }
+      :form_feed => lines[page_break.place % lines.size].text.insert(0, "\u{c}")
+    }
   }
 
   lines
