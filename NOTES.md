@@ -43,4 +43,5 @@
   but only the abbreviations in core/units.stet are recognized.
 - A level may not jump by more than one, or be lower than the first part's. Indenting by spaces
   alone is refused, and so are outline numbers such as `1.2`.
+- A form feed at the start of a line isn't indentation. Anywhere else it counts as a space.
 - Only one problem is reported at a time. A cycle is reported ahead of a conflict in quantities.

@@ -111,8 +111,8 @@ Every report that's written is read back before it's returned. If any basic part
 ## What's only tested
 - The totals themselves, the choice of convention and the text of all eight ways of writing a list,
   against a plain model of generated products (tests/model.tests).
-- That page lines, wherever they are, change neither the answer nor the rows that a problem names,
-  and that a part called Page or Sheet survives rewriting.
+- That page lines and form feeds between the rows change neither the answer nor the rows that a
+  problem names, and that a part called Page or Sheet survives rewriting.
 - Which lines a problem names, that only real cycles are refused, and that `0.5` and `1/2` count as
   the same quantity.
 - That damaged, long, deep and repetitive reports end in an answer or a problem.

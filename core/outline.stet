@@ -36,10 +36,11 @@ fn split_lines(report: [u8]) -> List<[u8]> {
   lines
 }
 
-// Tabs, form feeds and no-break spaces all look like a gap, so they all count as one.
+// Tabs, form feeds and no-break spaces all look like a gap, so they all count as one. But a form
+// feed before the line only starts a page, and doesn't move the margin.
 fn with_plain_spaces(text: Str) -> Text {
   var plain = ""
-  for char in text.chars {
+  for char in text.trim_start_chars("\u{c}").chars {
     plain.push_char(if char.is_space() { ' ' } else { char })
   }
 
