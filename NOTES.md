@@ -1,16 +1,9 @@
 # Notes
 
 ## Open questions
-- **Can one report mix the two conventions?** SPEC.md says "some quantities are per parent, others
-  are totals". That's read as "some reports". A report that fits neither convention throughout is
-  refused.
-- **Is an assembly that's repeated with no contents and no "see above" the same assembly?** It may
-  have been bought whole there, or lost its lines, so it's refused as a conflicting definition.
-- **Does a fraction rule out totals?** No. One litre of paint over three frames is 1/3 each, so only
-  repeated assemblies count as evidence. The caller therefore has to choose more often.
-- **What are totals for, if the top line's quantity isn't 1?** For that many products. Under
-  `BIKE 10`, a total of 20 wheels is 2 for each bike.
-- **What do suppliers' files look like?** SPEC.md gives no sample, so README.md defines a format.
+- **Does any supplier end a page with a form feed and no line end?** README.md's format stands, so a
+  form feed in the middle of a line is a space. A part that follows one would be lost, as part of
+  that line's description or of its page line.
 
 ## Rules that must always hold
 1. However a list is rewritten, I need exactly as much of every basic part as before. Nothing is
@@ -27,6 +20,10 @@
    same rows.
 
 ## Other rules
+- One report has one convention. A report that fits neither convention throughout is refused.
+- An assembly that's repeated with neither contents nor "see above" is a conflict.
+- A fraction doesn't rule out totals. Only repeated assemblies count as evidence.
+- Totals are for the top line's quantity. Under `BIKE 10`, a total of 20 wheels is 2 for each bike.
 - Part numbers are compared exactly, so `wheel` and `WHEEL` are two parts.
 - A report may have several top-level parts. Its totals cover all of them.
 - Lines for the same part in one assembly are added up, and written as one line.
