@@ -1,65 +1,105 @@
 // Makes up products, prints them as a supplier would, and compares what the library reads with the
-// product itself. The model is in plain Ints, and calls nothing of the library's.
+// product itself. The model calls nothing of the library's.
 
 import ../parts {
   Convention, Form, Item, LevelStyle, PartsList, Problem, WriteOptions, read_report,
 }
+import ./number { Number, fraction, whole }
 
 const part_count = 6
 
-type PartIndex = Int where 0 <= it < part_count
 type Count = Int where 0 <= it <= 3
 
+table Measure | above: u64                 | below: u64 {
+  one         | 1                          | 1
+  two         | 2                          | 1
+  three       | 3                          | 1
+  zero        | 0                          | 1
+  half        | 1                          | 2
+  decimal     | 19                         | 10
+  thirds      | 2                          | 3
+  sevenths    | 22                         | 7
+  beyond_int  | 10_000_000_000_000_000_001 | 1
+}
+
+type Measures = [Measure?; part_count]
+
 // `uses[a][b]` is how many of part b go into one of part a. Only b > a counts, so nothing contains
-// itself. Part 0 is the finished product.
-data Product { uses: [[Count; part_count]; part_count], batch: Count }
+// itself. Part 0 is always at the top level.
+data Sketch { top_level: Measures, uses: [Measures; part_count] }
 
-fn Product.count(self, assembly: Int, part: Int) -> Int {
-  if part > assembly { @uses[assembly][part] } else { 0 }
+data Use { part: Int, quantity: Number }
+
+// `contents` has what goes into one of each part.
+data Product { top_level: List<Use>, contents: Map<Int, List<Use>> }
+
+fn Sketch.product(self) -> Product {
+  var top_level = @top_level, contents = Map<Int, List<Use>>()
+  top_level[0] = top_level[0] else :one
+  for part in 0..part_count { contents[part] = @uses_among(@uses[part], part + 1) }
+  Product { top_level: @uses_among(top_level, 0), contents }
 }
 
-fn Product.inside(self, assembly: Int) -> List<Int> {
-  range_of_parts().filter(part => @count(assembly, part) > 0)
+fn Sketch.uses_among(self, measures: Measures, first: Int) -> List<Use> {
+  var uses = List<Use>()
+  for part in first..part_count {
+    drawn = measures[part] else continue
+
+    // Only a basic part may have a quantity of 0.
+    is_assembly = @uses[part][part + 1..].any(inner => inner is not none)
+    measure = if drawn is :zero and is_assembly { Measure.one } else { drawn }
+    uses.push(Use { part, quantity: fraction(measure.above, measure.below) })
+  }
+
+  uses
 }
 
-fn range_of_parts() -> List<Int> { List.filled_by(part_count, part => part) }
-
-// How many of `part` are in one of `assembly`, at any depth.
-fn Product.needs(self, assembly: Int, part: Int) -> Int {
-  if assembly == part { return 1 }
-  @inside(assembly).sum(inner => @count(assembly, inner) * @needs(inner, part))
-}
-
+// Adds up a basic part's lines in the expanded report of totals.
 fn Product.totals(self) -> List<Text> {
-  range_of_parts()
-    .filter(part => @inside(part).is_empty() and @needs(0, part) > 0)
-    .map(part => "{(@batch + 1) * @needs(0, part)} P{part}")
+  var totals = Map<Int, Number>()
+  for line in @lines(Style { convention: :total, form: :expanded, levels: :dots }) {
+    if @contents[line.part].is_empty() {
+      totals[line.part] = line.quantity.plus(totals.get(line.part) else whole(0))
+    }
+  }
+
+  totals.keys().sorted().map(part => "{totals[part]} P{part}")
 }
 
-data Line { level: Int, part: Int, quantity: Int, says_see_above: Bool }
+data Line {
+  level: Int,
+  part: Int,
+  quantity: Number,
+  says_see_above: Bool = false,
+  has_sign: Bool = false,
+}
+
 data Style { convention: Convention, form: Form, levels: LevelStyle }
 
 fn Style.options(self) -> WriteOptions {
-  WriteOptions { form: @form, convention: @convention, levels: @levels, max_bytes: 9999 }
+  WriteOptions { form: @form, convention: @convention, levels: @levels, max_bytes: 1_000_000 }
 }
 
 fn Product.lines(self, style: Style) -> List<Line> {
   var lines = List<Line>()
-  top = Line { level: 0, part: 0, quantity: @batch + 1, says_see_above: false }
-  @add_lines(edit lines, top, style)
+  for use in @top_level {
+    @add_lines(edit lines, Line { level: 0, part: use.part, quantity: use.quantity }, style)
+  }
+
   lines
 }
 
 fn Product.add_lines(self, edit lines: List<Line>, line: Line, style: Style) {
-  is_repeat = lines.any(earlier => earlier.part == line.part) and not @inside(line.part).is_empty()
+  is_repeat =
+    lines.any(earlier => earlier.part == line.part) and not @contents[line.part].is_empty()
   if is_repeat and style.form is :abbreviated {
     return lines.push(Line { ..line, says_see_above: true })
   }
 
   lines.push(line)
-  for part in @inside(line.part) {
-    quantity = @count(line.part, part) * if style.convention is :total { line.quantity } else { 1 }
-    @add_lines(edit lines, Line { ..line, level: line.level + 1, part, quantity }, style)
+  for use in @contents[line.part] {
+    quantity = use.quantity.times(if style.convention is :total { line.quantity } else { whole(1) })
+    @add_lines(edit lines, Line { level: line.level + 1, part: use.part, quantity }, style)
   }
 }
 
@@ -67,13 +107,15 @@ fn printed(lines: [Line], style: Style) -> Text {
   lines
     .map(line => {
       level = if style.levels is :dots { ".".repeat(line.level) } else { "{line.level}  " }
-      "{level}P{line.part}  {line.quantity}{if line.says_see_above { "  see above" } else { "" }}\n"
+      sign = if line.has_sign { "-" } else { "" }
+      remark = if line.says_see_above { "  see above" } else { "" }
+      "{level}P{line.part}  {sign}{line.quantity}{remark}\n"
     })
     .join("")
 }
 
 // The quantities on the lines that are directly inside the one at this position.
-fn quantities_inside(lines: [Line], at: Int) -> List<Int> {
+fn quantities_inside(lines: [Line], at: Int) -> List<Number> {
   below = lines[at + 1..]
   end = below.find_where(line => line.level <= lines[at].level) else below.size
   below[..end].filter(line => line.level == lines[at].level + 1).map(line => line.quantity)
@@ -84,9 +126,14 @@ fn fits(lines: [Line], convention: Convention) -> Bool {
     for b, second in lines {
       if first.part != second.part or first.says_see_above or second.says_see_above { continue }
 
-      (x, y) = if convention is :total { (second.quantity, first.quantity) } else { (1, 1) }
-      if quantities_inside(lines, a).map(n => n * x)
-          != quantities_inside(lines, b).map(n => n * y) {
+      (x, y) = if convention is :total {
+        (second.quantity, first.quantity)
+      } else {
+        (whole(1), whole(1))
+      }
+
+      if quantities_inside(lines, a).map(n => n.times(x))
+          != quantities_inside(lines, b).map(n => n.times(y)) {
         return false
       }
     }
@@ -99,7 +146,9 @@ fn fits(lines: [Line], convention: Convention) -> Bool {
 fn expected_outcome(lines: [Line]) -> Text {
   var choice_matters = false
   for at, line in lines {
-    if line.quantity != 1 and not quantities_inside(lines, at).is_empty() { choice_matters = true }
+    if line.quantity != whole(1) and quantities_inside(lines, at).any(n => n != whole(0)) {
+      choice_matters = true
+    }
   }
 
   match (fits(lines, :per_parent), fits(lines, :total)) {
@@ -117,16 +166,19 @@ fn outcome(report: Str) -> Text {
 
 fn listed(items: [Item]) -> List<Text> { items.map(item => "{item.amount.text} {item.number}") }
 
+fn listed_uses(uses: [Use]) -> List<Text> { uses.map(use => "{use.quantity} P{use.part}") }
+
 fn expect_to_be(list: PartsList, product: Product) {
+  expect listed(list.top_level()) == listed_uses(product.top_level)
   expect listed(list.totals()) == product.totals()
   for part in list.parts() {
     index = part.number[1..].to_int() else panic("a part is P and a digit")
-    expect listed(part.components)
-      == product.inside(index).map(inner => "{product.count(index, inner)} P{inner}")
+    expect listed(part.components) == listed_uses(product.contents[index])
   }
 }
 
-test "a report is read as the product that it came from" (product: Product, style: Style) {
+test "a report is read as the product that it came from" (sketch: Sketch, style: Style) {
+  product = sketch.product()
   lines = product.lines(style)
   report = printed(lines, style)
   expect_to_be(read_report(report, style.convention), product)
@@ -134,31 +186,41 @@ test "a report is read as the product that it came from" (product: Product, styl
   if outcome(report) != "must_choose" { expect_to_be(read_report(report, none), product) }
 }
 
-test "any style is rewritten as any other" (product: Product, from: Style, to: Style) {
+test "any style is rewritten as any other" (sketch: Sketch, from: Style, to: Style) {
+  product = sketch.product()
   list = read_report(printed(product.lines(from), from), from.convention)
   report = list.write(to.options())
   expect report.cut('\n').1 == printed(product.lines(to), to)
   expect_to_be(read_report(report, none), product)
 }
 
-test "a mistyped quantity is judged as the model does" (product: Product, style: Style, at: u8) {
-  var lines = product.lines(style)
-  lines[at % lines.size].quantity += 1
+test "a mistyped quantity is judged as the model does" (sketch: Sketch, style: Style, at: u8) {
+  var lines = sketch.product().lines(style)
+  edit line = lines[at % lines.size]
+  line.quantity = line.quantity.plus(whole(1))
   expect outcome(printed(lines, style)) == expected_outcome(lines)
 }
 
 test "putting the product inside any of its parts is caught" (
-  product: Product,
+  sketch: Sketch,
   style: Style,
   at: u8,
 ) {
-  var lines = product.lines(style)
-  host = at % lines.size
+  var lines = sketch.product().lines(style)
+  inside_product = lines[1..].find_where(line => line.level == 0) else (lines.size - 1)
+  host = at % (1 + inside_product)
+
+  // The host becomes an assembly, so a quantity of 0 would be a second problem.
+  host_part = lines[host].part
+  for edit line in lines {
+    if line.part == host_part and line.quantity == whole(0) { line.quantity = whole(1) }
+  }
+
   lines[host].says_see_above = false
   lines.insert(host + 1, Line {
     level: lines[host].level + 1,
     part: 0,
-    quantity: 1,
+    quantity: whole(1),
     says_see_above: true,
   })
 
@@ -212,27 +274,22 @@ type Flaw = other_quantity | zero | negative | other_part | too_deep | false_ref
 
 // A report as it would be on one long page.
 data Document {
-  product: Product,
+  sketch: Sketch,
   style: Style,
   flaw: (Flaw, u8)?,
   states_convention: Bool,
   wraps_see_above: Bool,
   has_margin: Bool,
-  has_second_product: Bool,
 }
 
 fn Document.rows(self) -> List<Text> {
-  var lines = @product.lines(@style)
-  if @has_second_product {
-    lines.push(Line { level: 0, part: part_count, quantity: 1, says_see_above: false })
-  }
-
+  var lines = @sketch.product().lines(@style)
   if @flaw is some((flaw, at)) {
     edit line = lines[at % lines.size]
     match flaw {
-      :other_quantity => line.quantity += 1
-      :zero => line.quantity = 0
-      :negative => line.quantity = -1
+      :other_quantity => line.quantity = line.quantity.plus(whole(1))
+      :zero => line.quantity = whole(0)
+      :negative => line.has_sign = true
       :other_part => line.part = 0
       :too_deep => line.level += 2
       :false_reference => line.says_see_above = true
