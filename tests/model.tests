@@ -1,118 +1,9 @@
 // Makes up products, prints them as a supplier would, and compares what the library reads with the
-// product itself. The model calls nothing of the library's.
+// product itself.
 
-import ../parts {
-  Convention, Form, Item, LevelStyle, PartsList, Problem, WriteOptions, read_report,
-}
-import ./number { Number, fraction, whole }
-
-const part_count = 6
-
-type Count = Int where 0 <= it <= 3
-
-table Measure | above: u64                 | below: u64 {
-  one         | 1                          | 1
-  two         | 2                          | 1
-  three       | 3                          | 1
-  zero        | 0                          | 1
-  half        | 1                          | 2
-  decimal     | 19                         | 10
-  thirds      | 2                          | 3
-  sevenths    | 22                         | 7
-  beyond_int  | 10_000_000_000_000_000_001 | 1
-}
-
-type Measures = [Measure?; part_count]
-
-// `uses[a][b]` is how many of part b go into one of part a. Only b > a counts, so nothing contains
-// itself. Part 0 is always at the top level.
-data Sketch { top_level: Measures, uses: [Measures; part_count] }
-
-data Use { part: Int, quantity: Number }
-
-// `contents` has what goes into one of each part.
-data Product { top_level: List<Use>, contents: Map<Int, List<Use>> }
-
-fn Sketch.product(self) -> Product {
-  var top_level = @top_level, contents = Map<Int, List<Use>>()
-  top_level[0] = top_level[0] else :one
-  for part in 0..part_count { contents[part] = @uses_among(@uses[part], part + 1) }
-  Product { top_level: @uses_among(top_level, 0), contents }
-}
-
-fn Sketch.uses_among(self, measures: Measures, first: Int) -> List<Use> {
-  var uses = List<Use>()
-  for part in first..part_count {
-    drawn = measures[part] else continue
-
-    // Only a basic part may have a quantity of 0.
-    is_assembly = @uses[part][part + 1..].any(inner => inner is not none)
-    measure = if drawn is :zero and is_assembly { Measure.one } else { drawn }
-    uses.push(Use { part, quantity: fraction(measure.above, measure.below) })
-  }
-
-  uses
-}
-
-// Adds up a basic part's lines in the expanded report of totals.
-fn Product.totals(self) -> List<Text> {
-  var totals = Map<Int, Number>()
-  for line in @lines(Style { convention: :total, form: :expanded, levels: :dots }) {
-    if @contents[line.part].is_empty() {
-      totals[line.part] = line.quantity.plus(totals.get(line.part) else whole(0))
-    }
-  }
-
-  totals.keys().sorted().map(part => "{totals[part]} P{part}")
-}
-
-data Line {
-  level: Int,
-  part: Int,
-  quantity: Number,
-  says_see_above: Bool = false,
-  has_sign: Bool = false,
-}
-
-data Style { convention: Convention, form: Form, levels: LevelStyle }
-
-fn Style.options(self) -> WriteOptions {
-  WriteOptions { form: @form, convention: @convention, levels: @levels, max_bytes: 1_000_000 }
-}
-
-fn Product.lines(self, style: Style) -> List<Line> {
-  var lines = List<Line>()
-  for use in @top_level {
-    @add_lines(edit lines, Line { level: 0, part: use.part, quantity: use.quantity }, style)
-  }
-
-  lines
-}
-
-fn Product.add_lines(self, edit lines: List<Line>, line: Line, style: Style) {
-  is_repeat =
-    lines.any(earlier => earlier.part == line.part) and not @contents[line.part].is_empty()
-  if is_repeat and style.form is :abbreviated {
-    return lines.push(Line { ..line, says_see_above: true })
-  }
-
-  lines.push(line)
-  for use in @contents[line.part] {
-    quantity = use.quantity.times(if style.convention is :total { line.quantity } else { whole(1) })
-    @add_lines(edit lines, Line { level: line.level + 1, part: use.part, quantity }, style)
-  }
-}
-
-fn printed(lines: [Line], style: Style) -> Text {
-  lines
-    .map(line => {
-      level = if style.levels is :dots { ".".repeat(line.level) } else { "{line.level}  " }
-      sign = if line.has_sign { "-" } else { "" }
-      remark = if line.says_see_above { "  see above" } else { "" }
-      "{level}P{line.part}  {sign}{line.quantity}{remark}\n"
-    })
-    .join("")
-}
+import ../parts { Convention, Item, PartsList, Problem, read_report }
+import ./number { Number, whole }
+import ./product { Line, Product, Sketch, Style, Use, printed }
 
 // The quantities on the lines that are directly inside the one at this position.
 fn quantities_inside(lines: [Line], at: Int) -> List<Number> {
@@ -239,6 +130,7 @@ const pieces: List<Text> = [
   "see", "above", "see above", "Part", "Qty", "Quantities: total", "\r", "\n",
 ]
 
+type Count = Int where 0 <= it <= 3
 type Piece = Int where 0 <= it < 25
 type Pieces = List<Piece> where it.size <= 4
 
