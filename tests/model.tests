@@ -2,58 +2,9 @@
 // product itself.
 
 import ../parts { Convention, Item, PartsList, Problem, read_report }
-import ./number { Number, whole }
+import ./judge { Fault, judge }
+import ./number { whole }
 import ./product { Line, Product, Sketch, Style, Use, printed }
-
-// The quantities on the lines that are directly inside the one at this position.
-fn quantities_inside(lines: [Line], at: Int) -> List<Number> {
-  below = lines[at + 1..]
-  end = below.find_where(line => line.level <= lines[at].level) else below.size
-  below[..end].filter(line => line.level == lines[at].level + 1).map(line => line.quantity)
-}
-
-fn fits(lines: [Line], convention: Convention) -> Bool {
-  for a, first in lines {
-    for b, second in lines {
-      if first.part != second.part or first.says_see_above or second.says_see_above { continue }
-
-      (x, y) = if convention is :total {
-        (second.quantity, first.quantity)
-      } else {
-        (whole(1), whole(1))
-      }
-
-      if quantities_inside(lines, a).map(n => n.times(x))
-          != quantities_inside(lines, b).map(n => n.times(y)) {
-        return false
-      }
-    }
-  }
-
-  true
-}
-
-// What should come of reading these lines with no choice.
-fn expected_outcome(lines: [Line]) -> Text {
-  var choice_matters = false
-  for at, line in lines {
-    if line.quantity != whole(1) and quantities_inside(lines, at).any(n => n != whole(0)) {
-      choice_matters = true
-    }
-  }
-
-  match (fits(lines, :per_parent), fits(lines, :total)) {
-    (true, true) => if choice_matters { "must_choose" } else { "either" }
-    (true, false) => "per_parent"
-    (false, true) => "total"
-    (false, false) => "conflict"
-  }
-}
-
-fn outcome(report: Str) -> Text {
-  list = read_report(report, none) catch problem { return "{problem.kind.name}" }
-  if list.convention() is some(convention) { "{convention.name}" } else { "either" }
-}
 
 fn listed(items: [Item]) -> List<Text> { items.map(item => "{item.amount.text} {item.number}") }
 
@@ -68,13 +19,27 @@ fn expect_to_be(list: PartsList, product: Product) {
   }
 }
 
+// Expects the plain reader's answer, or a problem that it finds too, with just the same lines.
+fn expect_verdict(lines: [Line], style: Style, chosen: Convention?) {
+  verdict = judge(lines, chosen)
+  list = read_report(printed(lines, style), chosen) catch problem {
+    expect verdict.allows(Fault { kind: problem.kind, lines: problem.lines })
+    return
+  }
+
+  :accepted(product, convention) = verdict else panic("it was accepted, but is {verdict}")
+  expect list.convention() == convention
+  expect list.parts().map(part => part.number) == product.contents.keys().map(part => "P{part}")
+  expect_to_be(list, product)
+  expect list.write(style.options()).cut('\n').1 == printed(product.lines(style), style)
+}
+
 test "a report is read as the product that it came from" (sketch: Sketch, style: Style) {
   product = sketch.product()
   lines = product.lines(style)
   report = printed(lines, style)
   expect_to_be(read_report(report, style.convention), product)
-  expect outcome(report) == expected_outcome(lines)
-  if outcome(report) != "must_choose" { expect_to_be(read_report(report, none), product) }
+  expect_verdict(lines, style, none)
 }
 
 test "any style is rewritten as any other" (sketch: Sketch, from: Style, to: Style) {
@@ -89,7 +54,7 @@ test "a mistyped quantity is judged as the model does" (sketch: Sketch, style: S
   var lines = sketch.product().lines(style)
   edit line = lines[at % lines.size]
   line.quantity = line.quantity.plus(whole(1))
-  expect outcome(printed(lines, style)) == expected_outcome(lines)
+  expect_verdict(lines, style, none)
 }
 
 test "putting the product inside any of its parts is caught" (
@@ -115,6 +80,7 @@ test "putting the product inside any of its parts is caught" (
     says_see_above: true,
   })
 
+  expect_verdict(lines, style, none)
   _ = read_report(printed(lines, style), none) catch problem {
     expect problem.kind is :contains_itself
     expect [1, host + 1, host + 2].all(line => problem.lines.has(line))
