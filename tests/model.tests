@@ -4,7 +4,7 @@
 import ../parts { Convention, Item, PartsList, Problem, read_report }
 import ./judge { Fault, judge }
 import ./number { whole }
-import ./product { Line, Product, Sketch, Style, Use, printed }
+import ./product { Flaws, Line, Product, Sketch, Style, Use, printed, with_flaws }
 
 fn listed(items: [Item]) -> List<Text> { items.map(item => "{item.amount.text} {item.number}") }
 
@@ -90,6 +90,56 @@ test "putting the product inside any of its parts is caught" (
   panic("it was accepted")
 }
 
+test "an untidy report has the totals of the product that it came from" (
+  sketch: Sketch,
+  from: Style,
+  to: Style,
+  seed: Int,
+) {
+  product = sketch.product()
+  lines = product.untidy_lines(from.convention, seed)
+  expect listed(read_report(printed(lines, from), from.convention).totals()) == product.totals()
+  expect_verdict(lines, to, from.convention)
+  expect_verdict(lines, to, none)
+}
+
+test "a flawed report gets the plain reader's answer, or its problem and lines" (
+  sketch: Sketch,
+  style: Style,
+  seed: Int,
+  flaws: Flaws,
+  chosen: Convention?,
+) {
+  lines = sketch.product().untidy_lines(style.convention, seed)
+  expect_verdict(with_flaws(lines, flaws), style, chosen)
+}
+
+// Tries every way to add up to `more` lines, each with a quantity of 1 or 2 or a "see above". Parts
+// are numbered as they appear, since other numbers would give the same reports.
+fn expect_verdicts_after(edit lines: List<Line>, more: Int) {
+  expect_verdict(lines, Style { convention: :total, form: :abbreviated, levels: :dots }, none)
+  if more <= 0 { return }
+
+  deepest = lines[lines.size - 1].level + 1
+  new_part = Set.of(lines.map(line => line.part)).size
+  for level in 0..=deepest {
+    for part in 0..=new_part {
+      for (quantity, says_see_above) in [(whole(1), false), (whole(2), false), (whole(3), true)] {
+        lines.push(Line { level, part, quantity, says_see_above })
+        expect_verdicts_after(edit lines, more - 1)
+        _ = lines.pop()
+      }
+    }
+  }
+}
+
+test "every small report gets the plain reader's verdict" {
+  set_time_limit(120s)
+  (quantity, says_see_above) = each((whole(1), false), (whole(2), false), (whole(3), true))
+  var lines: List<Line> = [Line { level: 0, part: 0, quantity, says_see_above }]
+  expect_verdicts_after(edit lines, 3)
+}
+
 // The pieces that mean something to the reader, for lines that try its corners.
 const pieces: List<Text> = [
   " ", "\t", ".", "\"", "0", "1", "2", "10", "1/3", "0.5", "A", "B", "é", "#", "-", "m", "cm",
@@ -127,33 +177,19 @@ fn summary(list: PartsList) -> List<(Text, Text, List<Text>)> {
   list.parts().map(part => (part.number, part.description, listed(part.components))).sorted()
 }
 
-// A mistake that a supplier might make on one line.
-type Flaw = other_quantity | zero | negative | other_part | too_deep | false_reference
-
 // A report as it would be on one long page.
 data Document {
   sketch: Sketch,
   style: Style,
-  flaw: (Flaw, u8)?,
+  seed: Int,
+  flaws: Flaws,
   states_convention: Bool,
   wraps_see_above: Bool,
   has_margin: Bool,
 }
 
 fn Document.rows(self) -> List<Text> {
-  var lines = @sketch.product().lines(@style)
-  if @flaw is some((flaw, at)) {
-    edit line = lines[at % lines.size]
-    match flaw {
-      :other_quantity => line.quantity = line.quantity.plus(whole(1))
-      :zero => line.quantity = whole(0)
-      :negative => line.has_sign = true
-      :other_part => line.part = 0
-      :too_deep => line.level += 2
-      :false_reference => line.says_see_above = true
-    }
-  }
-
+  lines = with_flaws(@sketch.product().untidy_lines(@style.convention, @seed), @flaws)
   var text = printed(lines, @style)
   if @wraps_see_above { text = text.replace("  see above", "\nsee above") }
   if @states_convention {

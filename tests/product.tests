@@ -1,6 +1,7 @@
 // A plain model of a product, and the reports that a supplier would print for it. It calls nothing
 // of the library's.
 
+import random { Rng }
 import ../parts { Convention, Form, LevelStyle, WriteOptions }
 import ./number { Number, fraction, whole }
 
@@ -97,6 +98,83 @@ fn Product.add_lines(self, edit lines: List<Line>, line: Line, style: Style) {
     quantity = use.quantity.times(if style.convention is :total { line.quantity } else { whole(1) })
     @add_lines(edit lines, Line { level: line.level + 1, part: use.part, quantity }, style)
   }
+}
+
+// Returns the lines of a sound but untidy report. Each listing has its own order, a part may take
+// two lines in one assembly, and any repeat may say "see above", even ahead of its definition.
+pub fn Product.untidy_lines(self, convention: Convention, seed: Int) -> List<Line> {
+  var supplier = Supplier { product: self, convention, rng: random.new(seed) }
+  supplier.lines(@top_level, 0, whole(1))
+}
+
+type Supplier { product: Product, convention: Convention, rng: Rng, listed: Set<Int> = Set() }
+
+fn Supplier.lines(edit self, uses: [Use], level: Int, parent: Number) -> List<Line> {
+  var blocks = List<List<Line>>()
+  for use in uses {
+    quantity = use.quantity.times(if @convention is :total { parent } else { whole(1) })
+    shares: List<Number> = if @rng.chance(0.2) {
+      [fraction(1, 3), fraction(2, 3)]
+    } else {
+      [whole(1)]
+    }
+
+    for share in shares {
+      blocks.push(@block(Line { level, part: use.part, quantity: quantity.times(share) }))
+    }
+  }
+
+  @rng.shuffle(edit blocks)
+  blocks.flat_map(block => block)
+}
+
+fn Supplier.block(edit self, line: Line) -> List<Line> {
+  if @listed.has(line.part) and @rng.chance(0.5) { return [Line { ..line, says_see_above: true }] }
+
+  @listed.add(line.part)
+  var lines = @lines(@product.contents[line.part], line.level + 1, line.quantity)
+  lines.insert(0, line)
+  lines
+}
+
+type PartIndex = Int where 0 <= it < part_count
+
+// A mistake that a supplier might make on one line.
+pub type Flaw =
+  | other_quantity
+  | zero
+  | negative
+  | other_part(PartIndex)
+  | extra_part(PartIndex)
+  | missing
+  | deeper
+  | too_deep
+  | false_reference
+  | lost_reference
+
+pub type Flaws = List<(Flaw, u8)> where it.size <= 2
+
+pub fn with_flaws(take lines: List<Line>, flaws: Flaws) -> List<Line> {
+  for (flaw, place) in flaws {
+    at = place % lines.size
+    match flaw {
+      :other_quantity => lines[at].quantity = lines[at].quantity.plus(whole(1))
+      :zero => lines[at].quantity = whole(0)
+      :negative => lines[at].has_sign = true
+      :other_part(part) => lines[at].part = part
+      :extra_part(part) => {
+        level = lines[at].level + 1
+        lines.insert(at + 1, Line { level, part, quantity: whole(1), says_see_above: true })
+      }
+      :missing => if lines.size > 1 { _ = lines.remove(at) }
+      :deeper => lines[at].level += 1
+      :too_deep => lines[at].level += 2
+      :false_reference => lines[at].says_see_above = true
+      :lost_reference => lines[at].says_see_above = false
+    }
+  }
+
+  lines
 }
 
 pub fn printed(lines: [Line], style: Style) -> Text {
