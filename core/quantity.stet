@@ -3,10 +3,16 @@
 
 import big { Nat }
 import system
+import ./ratio { Ratio }
 
 // It's kept in lowest terms, so `==` compares values.
 pub type Quantity { pub readonly numerator: Nat, pub readonly denominator: Nat }
   claim @denominator.value() > 0
+
+pub spec fn Quantity.value(self) -> Ratio {
+  opaque
+  Ratio(@numerator.value(), @denominator.value())
+}
 
 // Whether the quantity is exactly `numerator / denominator`.
 pub spec fn Quantity.is_ratio(self, numerator: Int, denominator: Int) -> Bool {
@@ -47,6 +53,14 @@ pub fn Quantity.plus(self, other: Quantity) -> Quantity {
     @numerator.value() * other.denominator.value() + other.numerator.value() * @denominator.value(),
     @denominator.value() * other.denominator.value(),
   )
+  claim result.value() == @value().plus(other.value()) by {
+    ratio.sum_of_ratios(
+      @numerator.value(),
+      @denominator.value(),
+      other.numerator.value(),
+      other.denominator.value(),
+    )
+  }
 
   sum = @numerator.mul(other.denominator).add(other.numerator.mul(@denominator))
   in_lowest_terms(sum, @denominator.mul(other.denominator))
@@ -57,6 +71,14 @@ pub fn Quantity.times(self, other: Quantity) -> Quantity {
     @numerator.value() * other.numerator.value(),
     @denominator.value() * other.denominator.value(),
   )
+  claim result.value() == @value().times(other.value()) by {
+    ratio.product_of_ratios(
+      @numerator.value(),
+      @denominator.value(),
+      other.numerator.value(),
+      other.denominator.value(),
+    )
+  }
 
   in_lowest_terms(@numerator.mul(other.numerator), @denominator.mul(other.denominator))
 }
@@ -88,6 +110,14 @@ pub fn are_in_proportion(a: Quantity, b: Quantity, c: Quantity, d: Quantity) -> 
 fn in_lowest_terms(take numerator: Nat, take denominator: Nat) -> Quantity {
   require not denominator.is_zero()
   claim result.is_ratio(numerator.value(), denominator.value())
+  claim result.value() == Ratio(numerator.value(), denominator.value()) by {
+    ratio.equal_ratios(
+      result.numerator.value(),
+      result.denominator.value(),
+      numerator.value(),
+      denominator.value(),
+    )
+  }
 
   // Nearly every quantity is whole, and needs no search for a common factor.
   if denominator.to_u64() == 1 { return Quantity { numerator, denominator } }
