@@ -1,51 +1,50 @@
 // A report's rows, gathered by part number. Nothing here depends on what the quantities mean.
 
 import graph { Cycle, Graph }
+import ./listing { Contents, Gathered, Listing, PartId, gather, is_gathered }
+import ./order { has_each_once, no_room_for_repeats, place }
 import ./outline { Outline, Row }
 import ./problem { Problem }
-import ./quantity { Quantity }
 import ./units { unit_of }
-
-// A part is known by its position in `Catalog.parts`.
-pub type PartId = Size
-
-// All the rows that put one part directly inside a listing. `quantity` is their sum, as written.
-pub data Usage { quantity: Quantity, lines: List<Int> }
-
-pub type Contents = Map<PartId, Usage>
-
-// A row that defines a part, which is any row that doesn't say "see above". A basic part's has no
-// contents.
-pub data Listing { part: PartId, line: Int, quantity: Quantity, contents: Contents = Map() }
-
-// Returns the listing's own line, and those that put `part` directly inside it.
-pub fn Listing.lines_about(self, part: PartId) -> List<Int> {
-  var lines: List<Int> = [@line]
-  if @contents.get(part) is some(usage) { lines.extend(usage.lines) }
-  lines
-}
 
 // `definition` is the position of the part's first listing.
 pub data CatalogPart { number: Text, description: Text, definition: Size }
 
-pub data Catalog {
-  parts: List<CatalogPart>,
-  listings: List<Listing>,
-  top_level: Contents,
+pub type Catalog {
+  pub readonly parts: List<CatalogPart>,
+  pub readonly listings: List<Listing>,
+  pub readonly top_level: Contents,
   // Every part, each after all that it contains.
-  bottom_up: List<u32>,
+  pub readonly bottom_up: List<u32>,
 }
   where listings.all(listing => listing.part < parts.size),
     parts.all(part => part.definition < listings.size)
+  claim @parts.all_distinct(part => part.number)
+  claim every id, part in @parts { @listings[part.definition].part == id }
+  claim has_each_once(@bottom_up, @parts.size)
+  claim every listing in @listings {
+    every inner, _ in listing.contents {
+      place(@bottom_up, inner) < place(@bottom_up, listing.part)
+    }
+  }
+
+// Whether the catalog has just what these rows say, with nothing lost or added.
+pub spec fn Catalog.is_made_from(self, rows: [Row]) -> Bool {
+  is_gathered(@top_level, @listings, rows, @parts.map(part => part.number))
+}
 
 pub fn Catalog.new(outline: Outline) -> Catalog fails Problem {
-  claim if succeeds {
-    is_bottom_up(result.bottom_up, result.parts.size, result.listings)
-  }
+  claim if succeeds { result.is_made_from(outline.rows) }
 
   Gathered { rows_by_number, listings, listing_of_row, top_level } = gather(outline.rows)
   var parts = List<CatalogPart>()
   for number, positions in rows_by_number {
+    invariant parts.size + _rest.size() == rows_by_number.size
+    invariant every id, part in parts { part.number == rows_by_number.key_at(id) }
+    invariant every id, part in parts {
+      part.definition < listings.size and listings[part.definition].part == id
+    }
+
     definition = positions.filter_map(at => listing_of_row[at]).first()
       else fail undefined(number, positions.map(at => outline.rows[at].line))
     description = choose_description(outline.rows, positions)
@@ -53,6 +52,7 @@ pub fn Catalog.new(outline: Outline) -> Catalog fails Problem {
     parts.push(CatalogPart { number, description, definition })
   }
 
+  prove parts.map(part => part.number) == rows_by_number.keys()
   bottom_up = sort_bottom_up(parts.size, listings) catch cycle {
     fail contains_itself(cycle.nodes, parts, listings)
   }
@@ -61,52 +61,6 @@ pub fn Catalog.new(outline: Outline) -> Catalog fails Problem {
 }
 
 pub fn Catalog.definition(self, part: PartId) -> read Listing { @listings[@parts[part].definition] }
-
-// A part's position in `rows_by_number` is its PartId.
-data Gathered {
-  rows_by_number: Map<Text, List<Size>> = Map(),
-  listings: List<Listing> = [],
-  listing_of_row: List<Size?> = [],
-  top_level: Contents = Map(),
-}
-
-fn gather(rows: [Row]) -> Gathered fails Problem {
-  var found = Gathered {}
-  for at, row in rows {
-    part = found.rows_by_number.position_or_insert(row.entry.number, [])
-    found.rows_by_number.value_at(part).push(at)
-
-    if row.parent is some(parent) {
-      listing = found.listing_of_row[parent] else fail contents_under_see_above(rows[parent], row)
-      add_usage(edit found.listings[listing].contents, part, row)
-    } else {
-      add_usage(edit found.top_level, part, row)
-    }
-
-    if row.entry.says_see_above {
-      found.listing_of_row.push(none)
-    } else {
-      found.listing_of_row.push(found.listings.size)
-      found.listings.push(Listing { part, line: row.line, quantity: row.entry.quantity })
-    }
-  }
-
-  found
-}
-
-fn add_usage(edit contents: Contents, part: PartId, row: Row) {
-  if edit contents.get(part) is some(usage) {
-    usage.quantity = usage.quantity.plus(row.entry.quantity)
-    usage.lines.push(row.line)
-  } else {
-    contents[part] = Usage { quantity: row.entry.quantity, lines: [row.line] }
-  }
-}
-
-fn contents_under_see_above(assembly: Row, inside: Row) -> Problem {
-  explanation = "{assembly.entry.number} says \"see above\", but has contents of its own"
-  Problem(:conflict, [assembly.line, inside.line], explanation)
-}
 
 fn undefined(number: Str, lines: [Int]) -> Problem {
   Problem(:undefined, lines, "{number} says \"see above\", but no line says what's in it")
@@ -158,6 +112,7 @@ spec fn is_bottom_up(order: [u32], part_count: Int, listings: [Listing]) -> Bool
 
 fn sort_bottom_up(part_count: Size, listings: [Listing]) -> List<u32> fails Cycle {
   claim if succeeds { is_bottom_up(result, part_count, listings) }
+  claim if succeeds { has_each_once(result, part_count) } by { no_room_for_repeats(result) }
 
   containment = Graph.from_edges(part_count, edges_of(listings))
     else panic("a report has fewer than 2^30 lines")

@@ -1,7 +1,8 @@
 // Tests a convention against the assemblies that a report lists more than once.
 
-import ./catalog { Catalog, Listing, PartId }
+import ./catalog { Catalog }
 import ./convention { Convention }
+import ./listing { Listing, PartId }
 import ./problem { Problem }
 import ./quantity { are_in_proportion, is_proportion }
 

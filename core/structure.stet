@@ -1,7 +1,9 @@
 // The shared assemblies, with every quantity per parent, whatever the report's convention was.
 
-import ./catalog { Catalog, Contents, PartId }
+import ./catalog { Catalog }
 import ./convention { Convention }
+import ./listing { Contents, PartId }
+import ./order { has_each_once, place }
 import ./quantity { Quantity }
 
 pub data Component { part: PartId, quantity: Quantity }
@@ -9,12 +11,18 @@ pub data Component { part: PartId, quantity: Quantity }
 // A basic part has no components. `line` is the one that defines the part.
 pub data Part { number: Text, description: Text, line: Int, components: List<Component> }
 
-pub data Structure {
-  parts: List<Part>,
-  top_level: List<Component>,
+pub type Structure {
+  pub readonly parts: List<Part>,
+  pub readonly top_level: List<Component>,
   // Every part, each after all that it contains.
-  bottom_up: List<u32>,
+  pub readonly bottom_up: List<u32>,
 }
+  claim @parts.all_distinct(part => part.number)
+  claim has_each_once(@bottom_up, @parts.size)
+  // No assembly contains itself.
+  claim every id, part in @parts {
+    every inner in part.components { place(@bottom_up, inner.part) < place(@bottom_up, id) }
+  }
 
 pub fn Structure.new(catalog: Catalog, convention: Convention) -> Structure {
   parts = catalog.parts.map(part => {
