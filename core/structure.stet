@@ -1,10 +1,13 @@
 // The shared assemblies, with every quantity per parent, whatever the report's convention was.
 
+part proofs/structure
+
 import ./catalog { Catalog }
 import ./convention { Convention }
 import ./listing { Contents, PartId }
 import ./order { has_each_once, place }
 import ./quantity { Quantity }
+import ./ratio { Ratio }
 
 pub data Component { part: PartId, quantity: Quantity }
 
@@ -44,24 +47,91 @@ fn components_of(contents: Contents, parent: Quantity, convention: Convention) -
 
 pub data Need { number: Text, quantity: Quantity }
 
+// How much of `part` there is in these components, at any depth. That's the sum, over every use of
+// it, of the quantities multiplied on the way down.
+pub spec fn Structure.amount_in(self, components: [Component], part: Int) -> Ratio {
+  decreases (height(@bottom_up, components), components.size)
+
+  last = components.last() else return Ratio.zero()
+  in_one = if last.part == part { Ratio.one() } else { @amount_in(@inside(last.part), part) }
+  @amount_in(components[..components.size - 1], part).plus(last.quantity.value().times(in_one))
+}
+
+pub spec fn Structure.inside(self, id: Int) -> [Component] {
+  if 0 <= id < @parts.size { @parts[id].components } else { [] }
+}
+
+// Whether `needs` has each basic part once, with its total, and in order of part number.
+pub spec fn Structure.has_totals(self, needs: [Need]) -> Bool {
+  opaque
+  (every need in needs {
+    any id in 0..@parts.size { @is_total(need, id) }
+  })
+    and (every id, part in @parts {
+      if part.components.is_empty() {
+        any need in needs { @is_total(need, id) }
+      }
+    })
+    and every at in 1..needs.size { needs[at - 1].number < needs[at].number }
+}
+
+spec fn Structure.is_total(self, need: Need, id: Int) -> Bool {
+  0 <= id < @parts.size
+    and @parts[id].components.is_empty()
+    and need.number == @parts[id].number
+    and need.quantity.value() == @amount_in(@top_level, id)
+}
+
 // Returns how much of each basic part the whole report needs, in order of part number. Each
 // assembly is visited once, however many times it's used.
 pub fn Structure.totals(self) -> List<Need> {
+  claim @has_totals(result)
+
   var needed = List.filled(@parts.size, Quantity.whole(0)), totals = List<Need>()
-  for component in @top_level { needed[component.part] = component.quantity }
+  prove every part in 0..@parts.size { @owed(needed, part) == Ratio.zero() } by {
+    @owed_directly(needed, part)
+  }
+
+  @add_needs(edit needed, @top_level, Quantity.whole(1))
+  prove every part in 0..@parts.size { @owed(needed, part) == @amount_in(@top_level, part) } by {
+    ratio.zero_and_one(@amount_in(@top_level, part))
+  }
 
   // All that contain a part come before it, so its total is complete by its turn.
-  for id in reverse @bottom_up {
+  for at, id in reverse @bottom_up {
+    invariant @is_accounted_for(needed, at)
+    invariant @has_totals_from(totals, at)
+
+    spec before = needed
     part = @parts[id]
 
     // An assembly's total is let go, since down a long chain each is longer than the last.
     total = replace(edit needed[id], Quantity.whole(0))
-    for component in part.components {
-      needed[component.part] = needed[component.part].plus(total.times(component.quantity))
-    }
+    spec cleared = needed
+    @add_needs(edit needed, part.components, total)
+    proof @after_turn(before, cleared, needed, at)
 
     if part.components.is_empty() { totals.push(Need { number: part.number, quantity: total }) }
   }
 
   totals.sorted_by(need => need.number[..])
+}
+
+// Adds what goes directly into `count` of an assembly that has these components.
+fn Structure.add_needs(
+  self,
+  edit needed: List<Quantity>,
+  components: [Component],
+  count: Quantity,
+) {
+  claim @is_passed_down(old needed, needed, components, count.value())
+
+  proof @nothing_passed_down(needed, count.value())
+  for at, component in components {
+    invariant @is_passed_down(old needed, needed, components[..at], count.value())
+
+    spec before = needed
+    needed[component.part] = needed[component.part].plus(count.times(component.quantity))
+    proof @one_more_passed_down(old needed, before, needed, components, at, count.value())
+  }
 }
