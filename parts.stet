@@ -5,6 +5,7 @@ import big { Nat }
 import ./core/catalog { Catalog }
 import ./core/choice { Reading, combine_choices, interpret }
 import ./core/convention as conventions
+import ./core/fidelity { is_true_to, reading_is_true }
 import ./core/level
 import ./core/outline { Outline }
 import ./core/problem as problems
@@ -37,9 +38,27 @@ pub type PartsList { reading: Reading }
 
 // Reads a report in UTF-8. With `chosen` as none, it works out the convention if it can.
 export fn read_report(report: [u8], chosen: Convention?) -> PartsList fails Problem {
+  claim if succeeds {
+    Outline.parse(report) returns parsed and every used: Convention {
+      if result.reading.is_by(used) {
+        is_true_to(result.reading.structure, parsed.rows, used)
+          and (chosen is none or chosen == used)
+          and (parsed.declaration is none or parsed.declaration?.convention == used)
+      }
+    }
+  }
+
   outline = Outline.parse(report)
   convention = combine_choices(outline.declaration, chosen)
-  PartsList { reading: interpret(Catalog(outline), convention) }
+  catalog = Catalog(outline)
+  reading = interpret(catalog, convention)
+  prove every used: Convention {
+    if reading.is_by(used) { is_true_to(reading.structure, outline.rows, used) }
+  } by {
+    reading_is_true(outline.rows, catalog, reading.structure, used)
+  }
+
+  PartsList { reading }
 }
 
 // Returns the convention that the report was read by, or none if it made no difference.

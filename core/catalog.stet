@@ -21,12 +21,18 @@ pub type Catalog {
     parts.all(part => part.definition < listings.size)
   claim @parts.all_distinct(part => part.number)
   claim every id, part in @parts { @listings[part.definition].part == id }
+  claim every part in @parts { is_divisible(@listings[part.definition]) }
   claim has_each_once(@bottom_up, @parts.size)
   claim every listing in @listings {
     every inner, _ in listing.contents {
       place(@bottom_up, inner) < place(@bottom_up, listing.part)
     }
   }
+
+// Whether a listing's totals can be divided by its quantity.
+spec fn is_divisible(listing: Listing) -> Bool {
+  listing.contents.is_empty() or not listing.quantity.is_zero()
+}
 
 // Whether the catalog has just what these rows say, with nothing lost or added.
 pub spec fn Catalog.is_made_from(self, rows: [Row]) -> Bool {
@@ -42,7 +48,9 @@ pub fn Catalog.new(outline: Outline) -> Catalog fails Problem {
     invariant parts.size + _rest.size() == rows_by_number.size
     invariant every id, part in parts { part.number == rows_by_number.key_at(id) }
     invariant every id, part in parts {
-      part.definition < listings.size and listings[part.definition].part == id
+      part.definition < listings.size
+        and listings[part.definition].part == id
+        and is_divisible(listings[part.definition])
     }
 
     definition = positions.filter_map(at => listing_of_row[at]).first()

@@ -10,6 +10,10 @@ import ./structure { Structure }
 // `convention` is none if nobody chose one and both give this structure.
 pub data Reading { structure: Structure, convention: Convention? }
 
+pub spec fn Reading.is_by(self, convention: Convention) -> Bool {
+  @convention is none or @convention == convention
+}
+
 // A report that states its convention has chosen for the caller.
 pub fn combine_choices(declaration: Declaration?, chosen: Convention?) -> Convention?
     fails Problem {
@@ -40,6 +44,15 @@ pub fn interpret(catalog: Catalog, chosen: Convention?) -> Reading fails Problem
   claim if succeeds and may_be_total { result.structure == Structure(catalog, :total) }
   claim if succeeds and result.convention is some(used) {
     if used is :total { may_be_total } else { may_be_per_parent }
+  }
+
+  claim if succeeds and chosen is not none { result.convention == chosen }
+  claim if succeeds {
+    every convention: Convention {
+      if result.is_by(convention) {
+        fits(catalog, convention) and result.structure.is_built_from(catalog, convention)
+      }
+    }
   }
 
   against_per_parent = find_conflicts(catalog, :per_parent)

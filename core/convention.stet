@@ -1,6 +1,7 @@
 // The two meanings that a report's quantities can have.
 
-import ./quantity { Quantity, factor_cancels }
+import ./quantity { Quantity, factor_cancels, value_of_product }
+import ./ratio { Ratio }
 
 pub type Convention =
   // How many go into one of the assembly above.
@@ -8,12 +9,22 @@ pub type Convention =
   // How many the finished product needs at this place in it.
   | total
 
+// How many of an assembly the lines inside it are for, given the quantity on its own line.
+pub spec fn Convention.count(self, assembly: Quantity) -> Ratio {
+  if self is :total { assembly.value() } else { Ratio.one() }
+}
+
 // Returns how many of a part go into one parent, given the quantities on their two lines.
 pub fn Convention.in_one_parent(self, written: Quantity, parent: Quantity) -> Quantity {
   require not parent.is_zero()
   claim match self {
     :per_parent => result == written
     :total => result.times_is(parent, written)
+  }
+
+  claim result.value().times(@count(parent)) == written.value() by {
+    ratio.zero_and_one(result.value())
+    value_of_product(result, parent, written)
   }
 
   match self {

@@ -71,14 +71,7 @@ pub fn Quantity.times(self, other: Quantity) -> Quantity {
     @numerator.value() * other.numerator.value(),
     @denominator.value() * other.denominator.value(),
   )
-  claim result.value() == @value().times(other.value()) by {
-    ratio.product_of_ratios(
-      @numerator.value(),
-      @denominator.value(),
-      other.numerator.value(),
-      other.denominator.value(),
-    )
-  }
+  claim result.value() == @value().times(other.value()) by { product_of_values(self, other) }
 
   in_lowest_terms(@numerator.mul(other.numerator), @denominator.mul(other.denominator))
 }
@@ -97,6 +90,53 @@ pub fn Quantity.divided_by(self, divisor: Quantity) -> Quantity {
 pub spec fn is_proportion(a: Quantity, b: Quantity, c: Quantity, d: Quantity) -> Bool {
   (a.numerator.value() * d.numerator.value()) * (b.denominator.value() * c.denominator.value())
     == (b.numerator.value() * c.numerator.value()) * (a.denominator.value() * d.denominator.value())
+}
+
+// If `a / b` is `c / d`, the factor that takes `b` to `a` also takes `d` to `c`.
+pub proof fn scales_alike(factor: Ratio, a: Quantity, b: Quantity, c: Quantity, d: Quantity) {
+  require is_proportion(a, b, c, d), not b.is_zero(), factor.times(b.value()) == a.value()
+  claim factor.times(d.value()) == c.value()
+
+  prove a.value().times(d.value()) == b.value().times(c.value()) by {
+    product_of_values(a, d)
+    product_of_values(b, c)
+    ratio.equal_ratios(
+      a.numerator.value() * d.numerator.value(),
+      a.denominator.value() * d.denominator.value(),
+      b.numerator.value() * c.numerator.value(),
+      b.denominator.value() * c.denominator.value(),
+    )
+  }
+
+  ratio.commutes(factor, b.value())
+  ratio.times_associates(b.value(), factor, d.value())
+  ratio.cancels(b.value(), factor.times(d.value()), c.value())
+}
+
+proof fn product_of_values(a: Quantity, b: Quantity) {
+  claim a.value().times(b.value()) == Ratio(
+    a.numerator.value() * b.numerator.value(),
+    a.denominator.value() * b.denominator.value(),
+  )
+
+  ratio.product_of_ratios(
+    a.numerator.value(),
+    a.denominator.value(),
+    b.numerator.value(),
+    b.denominator.value(),
+  )
+}
+
+pub proof fn value_of_product(a: Quantity, b: Quantity, product: Quantity) {
+  claim a.times_is(b, product) == (a.value().times(b.value()) == product.value())
+
+  product_of_values(a, b)
+  ratio.equal_ratios(
+    product.numerator.value(),
+    product.denominator.value(),
+    a.numerator.value() * b.numerator.value(),
+    a.denominator.value() * b.denominator.value(),
+  )
 }
 
 pub fn are_in_proportion(a: Quantity, b: Quantity, c: Quantity, d: Quantity) -> Bool {

@@ -143,3 +143,17 @@ pub proof fn distributes(x: Ratio, y: Ratio, z: Ratio) {
     x.below * below * x.below,
   )
 }
+
+pub proof fn cancels(factor: Ratio, x: Ratio, y: Ratio) {
+  require factor.above > 0, factor.times(x) == factor.times(y)
+  claim x == y
+
+  inverse = Ratio(factor.below, factor.above)
+  is_own_ratio(factor)
+  product_of_ratios(factor.below, factor.above, factor.above, factor.below)
+  equal_ratios(factor.below * factor.above, factor.above * factor.below, 1, 1)
+  times_associates(inverse, factor, x)
+  times_associates(inverse, factor, y)
+  zero_and_one(x)
+  zero_and_one(y)
+}

@@ -27,7 +27,33 @@ pub type Structure {
     every inner in part.components { place(@bottom_up, inner.part) < place(@bottom_up, id) }
   }
 
+// Whether each part has the components that its definition gives under this convention.
+pub spec fn Structure.is_built_from(self, catalog: Catalog, convention: Convention) -> Bool {
+  opaque
+  are_components(@top_level, catalog.top_level, Ratio.one())
+    and @parts.size == catalog.parts.size
+    and every id, part in @parts {
+      listing = catalog.listings[catalog.parts[id].definition]
+      part.number == catalog.parts[id].number
+        and are_components(part.components, listing.contents, convention.count(listing.quantity))
+    }
+}
+
+// Whether `contents` is `count` times these components.
+pub spec fn are_components(components: [Component], contents: Contents, count: Ratio) -> Bool {
+  components.all_distinct(component => component.part)
+    and (every part, _ in contents {
+      any component in components { component.part == part }
+    })
+    and every component in components {
+      contents.get(component.part) is some(usage)
+        and usage.quantity.value() == component.quantity.value().times(count)
+    }
+}
+
 pub fn Structure.new(catalog: Catalog, convention: Convention) -> Structure {
+  claim result.is_built_from(catalog, convention)
+
   parts = catalog.parts.map(part => {
     listing = catalog.listings[part.definition]
     components = components_of(listing.contents, listing.quantity, convention)
@@ -40,6 +66,8 @@ pub fn Structure.new(catalog: Catalog, convention: Convention) -> Structure {
 }
 
 fn components_of(contents: Contents, parent: Quantity, convention: Convention) -> List<Component> {
+  claim are_components(result, contents, convention.count(parent))
+
   contents.map((part, usage) => {
     Component { part, quantity: convention.in_one_parent(usage.quantity, parent) }
   })

@@ -1,0 +1,142 @@
+// What it means for the assemblies to be true to a report's rows, in terms of those two alone.
+
+import ./catalog { Catalog }
+import ./conflict { fits }
+import ./convention { Convention }
+import ./listing { Contents, is_contents, is_listing, is_usage, rows_inside, sum_of }
+import ./outline { Row }
+import ./quantity { scales_alike }
+import ./ratio { Ratio }
+import ./structure { Component, Structure, are_components }
+
+// Whether the structure has just the rows' parts, and every listing of a part, and not only the
+// first, has just that part's components.
+pub spec fn is_true_to(structure: Structure, rows: [Row], convention: Convention) -> Bool {
+  opaque
+  numbers = structure.parts.map(part => part.number)
+  are_listed(structure.top_level, Ratio.one(), rows, none, numbers)
+    and (every row in rows { numbers.has(row.entry.number) })
+    and (every part in structure.parts {
+      any row in rows {
+        is_listing_of(row, part.number)
+          and (part.components.is_empty() or not row.entry.quantity.is_zero())
+      }
+    })
+    and every at, row in rows {
+      every part in structure.parts {
+        if is_listing_of(row, part.number) {
+          are_listed(
+            part.components,
+            convention.count(row.entry.quantity),
+            rows,
+            Size.of(at),
+            numbers,
+          )
+        }
+      }
+    }
+}
+
+spec fn is_listing_of(row: Row, number: Text) -> Bool {
+  row.entry.number == number and not row.entry.says_see_above
+}
+
+// Whether the rows directly inside `parent` add up to `count` times each of these components, and
+// have no other part.
+spec fn are_listed(
+  components: [Component],
+  count: Ratio,
+  rows: [Row],
+  parent: Size?,
+  numbers: [Text],
+) -> Bool {
+  opaque
+  components.all_distinct(component => component.part)
+    and (every component in components {
+      numbers.get(component.part) is some(number)
+        and rows_inside(rows, parent, number).size > 0
+        and sum_of(rows_inside(rows, parent, number)) == component.quantity.value().times(count)
+    })
+    and every row in rows {
+      if row.parent == parent {
+        any component in components { numbers.get(component.part) == row.entry.number }
+      }
+    }
+}
+
+pub proof fn reading_is_true(
+  rows: [Row],
+  catalog: Catalog,
+  structure: Structure,
+  convention: Convention,
+) {
+  require catalog.is_made_from(rows),
+    fits(catalog, convention),
+    structure.is_built_from(catalog, convention)
+  claim is_true_to(structure, rows, convention)
+
+  numbers = structure.parts.map(part => part.number)
+  prove numbers == catalog.parts.map(part => part.number)
+  components_are_listed(structure.top_level, catalog.top_level, Ratio.one(), rows, none, numbers)
+  prove every id, part in structure.parts {
+    rows.get(catalog.listings[catalog.parts[id].definition].row) is some(row)
+      and is_listing_of(row, part.number)
+      and (part.components.is_empty() or not row.entry.quantity.is_zero())
+  } by {
+    definition = catalog.listings[catalog.parts[id].definition]
+    prove is_listing(definition, rows, numbers)
+    prove if part.components.size > 0 { definition.contents.has(part.components[0].part) }
+  }
+
+  prove every repeat in catalog.listings {
+    are_listed(
+      structure.parts[repeat.part].components,
+      convention.count(repeat.quantity),
+      rows,
+      repeat.row,
+      numbers,
+    )
+  } by {
+    first = catalog.listings[catalog.parts[repeat.part].definition]
+    components = structure.parts[repeat.part].components
+    count = convention.count(repeat.quantity)
+    prove are_components(components, first.contents, convention.count(first.quantity))
+    prove every component in components {
+      repeat.contents.get(component.part) is some(usage)
+        and usage.quantity.value() == component.quantity.value().times(count)
+    } by {
+      if convention is :total {
+        scales_alike(
+          component.quantity.value(),
+          first.contents[component.part].quantity,
+          first.quantity,
+          repeat.contents[component.part].quantity,
+          repeat.quantity,
+        )
+      }
+    }
+
+    components_are_listed(components, repeat.contents, count, rows, repeat.row, numbers)
+  }
+}
+
+proof fn components_are_listed(
+  components: [Component],
+  contents: Contents,
+  count: Ratio,
+  rows: [Row],
+  parent: Size?,
+  numbers: [Text],
+) {
+  require are_components(components, contents, count), is_contents(contents, rows, parent, numbers)
+  require numbers.size <= Size.max_items(), every row in rows { numbers.has(row.entry.number) }
+  claim are_listed(components, count, rows, parent, numbers)
+
+  prove every part, number in numbers {
+    is_usage(contents.get(part), rows_inside(rows, parent, number))
+  }
+
+  prove every row in rows {
+    if row.parent == parent { rows_inside(rows, parent, row.entry.number).size > 0 }
+  }
+}
