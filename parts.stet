@@ -65,10 +65,19 @@ export fn read_report(report: [u8], chosen: Convention?) -> PartsList fails Prob
 export fn PartsList.convention(self) -> Convention? { @reading.convention }
 
 // Returns what's at the report's top level, which is usually one finished product.
-export fn PartsList.top_level(self) -> List<Item> { @items(@reading.structure.top_level) }
+export fn PartsList.top_level(self) -> List<Item> {
+  claim @are_items(result, @reading.structure.top_level)
+
+  @items(@reading.structure.top_level)
+}
 
 // Returns every assembly and basic part once, in the order that the report first names them.
 export fn PartsList.parts(self) -> List<Part> {
+  claim result.size == @reading.structure.parts.size
+  claim every id, part in @reading.structure.parts {
+    result[id].number == part.number and @are_items(result[id].components, part.components)
+  }
+
   @reading.structure.parts.map(part => {
     components = @items(part.components)
     Part { number: part.number, description: part.description, line: part.line, components }
@@ -77,6 +86,12 @@ export fn PartsList.parts(self) -> List<Part> {
 
 // Returns how much of each basic part the whole report needs, in order of part number.
 export fn PartsList.totals(self) -> List<Item> {
+  claim any needs: List<structures.Need> {
+    @reading.structure.has_totals(needs)
+      and result.size == needs.size
+      and every at, need in needs { is_item(result[at], need.number, need.quantity) }
+  }
+
   @reading.structure.totals().map(need => item(need.number, need.quantity))
 }
 
@@ -93,16 +108,42 @@ export fn PartsList.write(self, options: WriteOptions) -> Text fails Problem {
 }
 
 fn PartsList.has_same_totals_as(self, report: Str) -> Bool {
+  claim if result {
+    read_report(report, none) returns rewritten and any needs: List<structures.Need> {
+      @reading.structure.has_totals(needs) and rewritten.reading.structure.has_totals(needs)
+    }
+  }
+
   other = read_report(report, none) catch _ { return false }
   other.reading.structure.totals() == @reading.structure.totals()
 }
 
+spec fn PartsList.are_items(self, items: [Item], components: [structures.Component]) -> Bool {
+  items.size == components.size and every at, component in components {
+    @reading.structure.parts.get(component.part) is some(part)
+      and is_item(items[at], part.number, component.quantity)
+  }
+}
+
 fn PartsList.items(self, components: [structures.Component]) -> List<Item> {
+  claim @are_items(result, components)
+
   parts = @reading.structure.parts
   components.map(component => item(parts[component.part].number, component.quantity))
 }
 
+spec fn is_item(found: Item, number: Str, quantity: Quantity) -> Bool {
+  opaque
+  (numerator, denominator) = (quantity.numerator.value(), quantity.denominator.value())
+  found.number == number and match found.amount.fraction {
+    some(fraction) => fraction.numerator == numerator and fraction.denominator == denominator
+    none => max(numerator, denominator) >= 1 << 63
+  }
+}
+
 fn item(number: Str, quantity: Quantity) -> Item {
+  claim is_item(result, number, quantity)
+
   Item { number, amount: Amount { text: "{quantity}", fraction: fraction_of(quantity) } }
 }
 
