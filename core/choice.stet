@@ -1,7 +1,7 @@
 // Decides which convention a report uses.
 
 import ./catalog { Catalog }
-import ./conflict { find_conflicts, fits, fits_neither }
+import ./conflict { find_conflicts, fits, fits_neither, lines_rule_out, lines_rule_out_both }
 import ./convention { Convention }
 import ./outline { Declaration }
 import ./problem { Problem }
@@ -52,6 +52,17 @@ pub fn interpret(catalog: Catalog, chosen: Convention?) -> Reading fails Problem
       if result.is_by(convention) {
         fits(catalog, convention) and result.structure.is_built_from(catalog, convention)
       }
+    }
+  }
+
+  // Any other refusal names the lines that disagree, and no others.
+  claim if fails problem and not is_open {
+    if fits(catalog, :per_parent) or fits(catalog, :total) {
+      problem.kind is :wrong_convention
+        and chosen is some(wrong)
+        and lines_rule_out(problem.lines, catalog, wrong)
+    } else {
+      problem.kind is :conflict and lines_rule_out_both(problem.lines, catalog)
     }
   }
 

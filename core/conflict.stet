@@ -9,6 +9,43 @@ import ./quantity { are_in_proportion, is_proportion }
 // The listing at position `repeat` disagrees with its assembly's definition about `part`.
 pub data Conflict { repeat: Size, part: PartId }
 
+spec fn Conflict.rules_out(self, catalog: Catalog, convention: Convention) -> Bool {
+  catalog.listings.get(@repeat) is some(repeat)
+    and differ_about(@part, catalog.definition(repeat.part), repeat, convention)
+}
+
+spec fn Conflict.involves(self, catalog: Catalog, line: Int) -> Bool {
+  catalog.listings.get(@repeat) is some(repeat)
+    and (catalog.definition(repeat.part).is_line_about(@part, line)
+      or repeat.is_line_about(@part, line))
+}
+
+// Whether these are just the lines of a conflict that rules out the convention.
+pub spec fn lines_rule_out(lines: [Int], catalog: Catalog, convention: Convention) -> Bool {
+  any conflict: Conflict {
+    conflict.rules_out(catalog, convention)
+      and every line: Int { lines.has(line) == conflict.involves(catalog, line) }
+  }
+}
+
+// The same, for a conflict under each convention. Those may be the same conflict.
+pub spec fn lines_rule_out_both(lines: [Int], catalog: Catalog) -> Bool {
+  any one: Conflict {
+    any other: Conflict {
+      one.rules_out(catalog, :per_parent)
+        and other.rules_out(catalog, :total)
+        and are_lines_of(lines, catalog, one, other)
+    }
+  }
+}
+
+spec fn are_lines_of(lines: [Int], catalog: Catalog, one: Conflict, other: Conflict) -> Bool {
+  opaque
+  every line: Int {
+    lines.has(line) == (one.involves(catalog, line) or other.involves(catalog, line))
+  }
+}
+
 // A convention fits if every listing of a part agrees with that part's definition.
 pub spec fn fits(catalog: Catalog, convention: Convention) -> Bool {
   every listing in catalog.listings { agree(catalog.definition(listing.part), listing, convention) }
@@ -16,6 +53,7 @@ pub spec fn fits(catalog: Catalog, convention: Convention) -> Bool {
 
 pub fn find_conflicts(catalog: Catalog, convention: Convention) -> List<Conflict> {
   claim result.is_empty() == fits(catalog, convention)
+  claim every conflict in result { conflict.rules_out(catalog, convention) }
 
   var conflicts = List<Conflict>()
   for repeat, listing in catalog.listings {
@@ -38,8 +76,25 @@ spec fn agree(first: Listing, repeat: Listing, convention: Convention) -> Bool {
     }
 }
 
+spec fn differ_about(
+  part: PartId,
+  first: Listing,
+  repeat: Listing,
+  convention: Convention,
+) -> Bool {
+  match (first.contents.get(part), repeat.contents.get(part)) {
+    (some(usage), some(other)) => match convention {
+      :per_parent => usage.quantity != other.quantity
+      :total => not is_proportion(usage.quantity, first.quantity, other.quantity, repeat.quantity)
+    }
+    (none, none) => false
+    else => true
+  }
+}
+
 fn find_difference(first: Listing, repeat: Listing, convention: Convention) -> PartId? {
   claim (result is none) == agree(first, repeat, convention)
+  claim if result is some(part) { differ_about(part, first, repeat, convention) }
 
   for part, _ in repeat.contents {
     if not first.contents.has(part) { return part }
@@ -60,6 +115,8 @@ fn find_difference(first: Listing, repeat: Listing, convention: Convention) -> P
 
 // Returns the two listings' lines, and those in them that have the part that they disagree about.
 pub fn Conflict.lines(self, catalog: Catalog) -> List<Int> {
+  claim every line: Int { result.has(line) == @involves(catalog, line) }
+
   repeat = catalog.listings[@repeat]
   catalog.definition(repeat.part).lines_about(@part) + repeat.lines_about(@part)
 }
@@ -81,14 +138,19 @@ fn quote(catalog: Catalog, listing: Listing, part: PartId) -> Text {
 // both is the likeliest mistake, and the others may only show which convention was meant.
 pub fn fits_neither(catalog: Catalog, per_parent: [Conflict], total: [Conflict]) -> Problem {
   require not per_parent.is_empty(), not total.is_empty()
+  proved require every conflict in per_parent { conflict.rules_out(catalog, :per_parent) }
+  proved require every conflict in total { conflict.rules_out(catalog, :total) }
   claim result.kind is :conflict
+  claim lines_rule_out_both(result.lines, catalog)
 
   wrong_as_totals = Map.of(total, conflict => (conflict.repeat, conflict))
   if per_parent.first_where(conflict => wrong_as_totals.has(conflict.repeat)) is some(conflict) {
     other = wrong_as_totals[conflict.repeat]
     if other == conflict {
       explanation = "conflicting definitions: {conflict.explain(catalog)}"
-      return Problem(:conflict, conflict.lines(catalog), explanation)
+      problem = Problem(:conflict, conflict.lines(catalog), explanation)
+      prove are_lines_of(problem.lines, catalog, conflict, other)
+      return problem
     }
 
     return rule_out_both(catalog, conflict, other)
@@ -98,6 +160,8 @@ pub fn fits_neither(catalog: Catalog, per_parent: [Conflict], total: [Conflict])
 }
 
 fn rule_out_both(catalog: Catalog, per_parent: Conflict, total: Conflict) -> Problem {
+  claim result.kind is :conflict and are_lines_of(result.lines, catalog, per_parent, total)
+
   Problem(
     :conflict,
     per_parent.lines(catalog) + total.lines(catalog),

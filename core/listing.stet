@@ -25,8 +25,14 @@ pub data Listing {
   contents: Contents = Map(),
 }
 
+pub spec fn Listing.is_line_about(self, part: PartId, line: Int) -> Bool {
+  line == @line or (@contents.get(part) is some(usage) and usage.lines.has(line))
+}
+
 // Returns the listing's own line, and those that put `part` directly inside it.
 pub fn Listing.lines_about(self, part: PartId) -> List<Int> {
+  claim every line: Int { result.has(line) == @is_line_about(part, line) }
+
   var lines: List<Int> = [@line]
   if @contents.get(part) is some(usage) { lines.extend(usage.lines) }
   lines

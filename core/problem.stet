@@ -27,6 +27,9 @@ pub type ProblemKind =
 pub data Problem { kind: ProblemKind, lines: List<Int>, message: Text }
 
 pub fn Problem.new(kind: ProblemKind, lines: [Int], explanation: Str) -> Problem {
+  claim result.kind == kind and every line: Int { result.lines.has(line) == lines.has(line) }
+  claim every at in 1..result.lines.size { result.lines[at - 1] < result.lines[at] }
+
   var ascending = lines.sorted()
   ascending.dedup()
   listed = ascending.map(line => "{line}").join(", ")
