@@ -1,7 +1,11 @@
 // A report's rows, gathered by part number. Nothing here depends on what the quantities mean.
 
 import graph { Cycle, Graph }
-import ./listing { Contents, Gathered, Listing, PartId, gather, is_gathered }
+import ./cycle { contains_itself, shows_cycle }
+import ./listing {
+  Contents, Gathered, Listing, PartId, gather, has_a_row_inside, is_assembly, is_gathered,
+  is_well_nested,
+}
 import ./order { has_each_once, no_room_for_repeats, place }
 import ./outline { Outline, Row }
 import ./problem { Problem }
@@ -39,8 +43,37 @@ pub spec fn Catalog.is_made_from(self, rows: [Row]) -> Bool {
   is_gathered(@top_level, @listings, rows, @parts.map(part => part.number))
 }
 
+// Whether the rows have this problem, so that a sound report is never refused.
+spec fn is_real(problem: Problem, rows: [Row]) -> Bool {
+  match problem.kind {
+    :contains_itself => gather(rows) returns found
+      and any cycle: List<u32> { shows_cycle(problem.lines, cycle, found.listings) }
+    :undefined => any row in rows { is_undefined(row.entry.number, rows) }
+    :zero_assembly => any row in rows {
+      row.entry.quantity.is_zero() and is_assembly(row.entry.number, rows)
+    }
+    :conflict => not is_well_nested(rows) or any row in rows {
+      any other in rows {
+        row.entry.number == other.entry.number and have_different_units(row, other)
+      }
+    }
+    else => false
+  }
+}
+
+spec fn is_undefined(number: Text, rows: [Row]) -> Bool {
+  every row in rows { row.entry.number != number or row.entry.says_see_above }
+}
+
+spec fn have_different_units(row: Row, other: Row) -> Bool {
+  unit_of(row.entry.description) is some(unit)
+    and unit_of(other.entry.description) is some(other_unit)
+    and unit != other_unit
+}
+
 pub fn Catalog.new(outline: Outline) -> Catalog fails Problem {
   claim if succeeds { result.is_made_from(outline.rows) }
+  claim if fails problem { is_real(problem, outline.rows) }
 
   Gathered { rows_by_number, listings, listing_of_row, top_level } = gather(outline.rows)
   var parts = List<CatalogPart>()
@@ -56,13 +89,17 @@ pub fn Catalog.new(outline: Outline) -> Catalog fails Problem {
     definition = positions.filter_map(at => listing_of_row[at]).first()
       else fail undefined(number, positions.map(at => outline.rows[at].line))
     description = choose_description(outline.rows, positions)
-    if not listings[definition].contents.is_empty() { refuse_zeros(outline.rows, positions) }
+    if not listings[definition].contents.is_empty() {
+      proof has_a_row_inside(listings[definition], outline.rows, rows_by_number.keys())
+      refuse_zeros(outline.rows, positions)
+    }
+
     parts.push(CatalogPart { number, description, definition })
   }
 
   prove parts.map(part => part.number) == rows_by_number.keys()
-  bottom_up = sort_bottom_up(parts.size, listings) catch cycle {
-    fail contains_itself(cycle.nodes, parts, listings)
+  bottom_up = sort_bottom_up(parts.size, listings) catch found {
+    fail contains_itself(found.nodes, parts, listings)
   }
 
   Catalog { parts, listings, top_level, bottom_up }
@@ -76,8 +113,18 @@ fn undefined(number: Str, lines: [Int]) -> Problem {
 
 // Returns the first of a part's descriptions that has a unit, or failing that the first of any.
 fn choose_description(rows: [Row], positions: [Size]) -> Text fails Problem {
+  claim if fails problem {
+    problem.kind is :conflict and any one in positions {
+      any other in positions {
+        one < rows.size and other < rows.size and have_different_units(rows[one], rows[other])
+      }
+    }
+  }
+
   var chosen = positions[0]
   for at in positions[1..] {
+    invariant positions.has(chosen)
+
     row = rows[at]
     if row.entry.description.is_empty() { continue }
 
@@ -96,6 +143,11 @@ fn choose_description(rows: [Row], positions: [Size]) -> Text fails Problem {
 
 // The totals inside 0 of an assembly would all be 0, and wouldn't say what one of it holds.
 fn refuse_zeros(rows: [Row], positions: [Size]) fails Problem {
+  claim if fails problem { problem.kind is :zero_assembly }
+  claim fails == any position in positions {
+    rows.get(position) is some(row) and row.entry.quantity.is_zero()
+  }
+
   at = positions.first_where(each_row => rows[each_row].entry.quantity.is_zero()) else return
   explanation = "{rows[at].entry.number} is an assembly, so its quantity can't be 0"
   fail Problem(:zero_assembly, [rows[at].line], explanation)
@@ -136,20 +188,4 @@ fn edges_of(listings: [Listing]) -> List<(Int, Int)> {
   listings.flat_map(
     listing => listing.contents.keys().map(inner => (Int(listing.part), Int(inner)))
   )
-}
-
-// Each part of `cycle` contains the next, and the last contains the first.
-fn contains_itself(cycle: [u32], parts: [CatalogPart], listings: [Listing]) -> Problem {
-  var missing_links = Map<PartId, PartId>(), lines = List<Int>()
-  for at, part in cycle { missing_links[part] = cycle[(at + 1) % cycle.size] }
-  for listing in listings {
-    inner = missing_links.get(listing.part) else continue
-    usage = listing.contents.get(inner) else continue
-    lines.extend([listing.line, usage.lines[0]])
-    missing_links.swap_remove(listing.part)
-  }
-
-  first = parts[cycle[0]].number
-  path = cycle.map(part => parts[part].number).join(" > ")
-  Problem(:contains_itself, lines, "{first} contains itself: {path} > {first}")
 }

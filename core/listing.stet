@@ -102,6 +102,21 @@ pub spec fn is_well_nested(rows: [Row]) -> Bool {
   }
 }
 
+pub spec fn is_assembly(number: Text, rows: [Row]) -> Bool {
+  any row in rows {
+    row.parent is some(at) and rows.get(at) is some(parent) and parent.entry.number == number
+  }
+}
+
+pub proof fn has_a_row_inside(listing: Listing, rows: [Row], numbers: [Text]) {
+  require is_listing(listing, rows, numbers), not listing.contents.is_empty()
+  claim is_assembly(numbers[listing.part], rows)
+
+  inner = listing.contents.key_at(0)
+  prove listing.contents.has(inner) and inner < numbers.size
+  prove rows_inside(rows, listing.row, numbers[inner]).size > 0
+}
+
 // A part's position in `rows_by_number` is its PartId.
 pub data Gathered {
   rows_by_number: Map<Text, List<Size>> = Map(),
@@ -142,6 +157,8 @@ pub fn gather(rows: [Row]) -> Gathered fails Problem {
   claim if succeeds {
     result.indexes_numbers(rows) and result.indexes_listings(rows)
   }
+
+  claim if fails problem { problem.kind is :conflict and not is_well_nested(rows) }
 
   var found = Gathered {}
   for at, row in rows {
