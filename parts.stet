@@ -101,6 +101,8 @@ export fn PartsList.write(self, options: WriteOptions) -> Text fails Problem {
     @has_same_totals_as(result) and result.size <= options.max_bytes
   }
 
+  claim if succeeds { writer.is_report_of(result, @reading.structure, options) }
+
   // Orders are placed from this report, so it's read back before anyone sees it.
   report = writer.write_report(@reading.structure, options)
   if not @has_same_totals_as(report) { panic("a rewritten report has different totals") }

@@ -41,6 +41,10 @@ pub fn Convention.on_line(self, in_one_parent: Quantity, parent: Quantity) -> Qu
     :total => in_one_parent.times_is(parent, result)
   }
 
+  claim result.value() == in_one_parent.value().times(@count(parent)) by {
+    ratio.zero_and_one(result.value())
+  }
+
   match self {
     :per_parent => in_one_parent
     :total => in_one_parent.times(parent)
