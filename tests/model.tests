@@ -294,6 +294,16 @@ test "wherever the pages break, the answer is the same" (
   expect findings(paginated(rows, breaks), chosen) == findings(paginated(rows, []), chosen)
 }
 
+test "wherever the pages break, a sound report has its product's totals" (
+  document: Document,
+  breaks: List<PageBreak>,
+) {
+  lines = paginated(Document { ..document, flaws: [] }.rows(), breaks)
+  chosen = if document.states_convention { none } else { some(document.style.convention) }
+  list = read_report(lines.map(line => line.text).join("\n"), chosen)
+  expect listed(list.totals()) == document.sketch.product().totals()
+}
+
 test "a part that looks like a page line is kept, however it's marked and rewritten" (
   page_line: PageLine,
   to: Style,

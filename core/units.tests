@@ -1,0 +1,13 @@
+test "each unit is recognized, and is taken for no other" {
+  unit = each("ea mm cm m in ft yd m2 m3 mg g kg oz lb ml l gal".words().list())
+  expect unit_of(each("{unit}", "{unit.upper_ascii()}. Red")) == "{unit}"
+}
+
+test unit_of {
+  "each"       => "ea"
+  "PC"         => "ea"
+  "pcs. Bolts" => "ea"
+  ""           => none
+  "Inner tube" => none
+  "Red m"      => none
+}
