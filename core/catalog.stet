@@ -78,14 +78,6 @@ pub fn Catalog.new(outline: Outline) -> Catalog fails Problem {
   Gathered { rows_by_number, listings, listing_of_row, top_level } = gather(outline.rows)
   var parts = List<CatalogPart>()
   for number, positions in rows_by_number {
-    invariant parts.size + _rest.size() == rows_by_number.size
-    invariant every id, part in parts { part.number == rows_by_number.key_at(id) }
-    invariant every id, part in parts {
-      part.definition < listings.size
-        and listings[part.definition].part == id
-        and is_divisible(listings[part.definition])
-    }
-
     definition = positions.filter_map(at => listing_of_row[at]).first()
       else fail undefined(number, positions.map(at => outline.rows[at].line))
     description = choose_description(outline.rows, positions)

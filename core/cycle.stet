@@ -51,11 +51,6 @@ fn links_of(cycle: [u32]) -> Map<PartId, PartId> {
 
   var links = Map<PartId, PartId>()
   for at, part in cycle {
-    invariant every done in 0..at { links.get(cycle[done]) == next_in(cycle, done) }
-    invariant every outer, _ in links {
-      any other in cycle { other == outer }
-    }
-
     if links.has(part) { panic("a cycle has no part twice") }
     links[part] = cycle[(at + 1) % cycle.size]
   }
@@ -76,10 +71,6 @@ fn lines_of(links: Map<PartId, PartId>, listings: [Listing]) -> List<Int> {
       missing_links.has(outer) or shows_link(lines, outer, next, listings)
     }
 
-    invariant every line in lines {
-      any outer, next in links { is_on_link(line, outer, next, listings) }
-    }
-
     inner = missing_links.get(listing.part) else continue
     usage = listing.contents.get(inner) else continue
     lines.extend([listing.line, usage.lines[0]])
@@ -97,9 +88,6 @@ pub fn contains_itself(cycle: [u32], parts: [CatalogPart], listings: [Listing]) 
 
   links = links_of(cycle)
   lines = lines_of(links, listings)
-  prove every outer, inner in links {
-    any at, part in cycle { part == outer and next_in(cycle, at) == inner }
-  }
 
   prove every line: Int {
     if lines.has(line) { is_on_cycle(line, cycle, listings) }

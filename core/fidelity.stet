@@ -84,7 +84,6 @@ pub proof fn reading_is_true(
       and (part.components.is_empty() or not row.entry.quantity.is_zero())
   } by {
     definition = catalog.listings[catalog.parts[id].definition]
-    prove is_listing(definition, rows, numbers)
     prove if part.components.size > 0 { definition.contents.has(part.components[0].part) }
   }
 
@@ -131,12 +130,4 @@ proof fn components_are_listed(
   require are_components(components, contents, count), is_contents(contents, rows, parent, numbers)
   require numbers.size <= Size.max_items(), every row in rows { numbers.has(row.entry.number) }
   claim are_listed(components, count, rows, parent, numbers)
-
-  prove every part, number in numbers {
-    is_usage(contents.get(part), rows_inside(rows, parent, number))
-  }
-
-  prove every row in rows {
-    if row.parent == parent { rows_inside(rows, parent, row.entry.number).size > 0 }
-  }
 }

@@ -16,7 +16,7 @@ pub data Usage { quantity: Quantity, lines: List<Int> }
 pub type Contents = Map<PartId, Usage>
 
 // A row that defines a part, which is any row that doesn't say "see above". A basic part's has no
-// contents.
+// contents. `row` is its position among the report's rows.
 pub data Listing {
   part: PartId,
   row: ProofOnly<Size>,
@@ -111,10 +111,6 @@ pub spec fn is_assembly(number: Text, rows: [Row]) -> Bool {
 pub proof fn has_a_row_inside(listing: Listing, rows: [Row], numbers: [Text]) {
   require is_listing(listing, rows, numbers), not listing.contents.is_empty()
   claim is_assembly(numbers[listing.part], rows)
-
-  inner = listing.contents.key_at(0)
-  prove listing.contents.has(inner) and inner < numbers.size
-  prove rows_inside(rows, listing.row, numbers[inner]).size > 0
 }
 
 // A part's position in `rows_by_number` is its PartId.
@@ -164,8 +160,11 @@ pub fn gather(rows: [Row]) -> Gathered fails Problem {
   for at, row in rows {
     invariant found.indexes_numbers(rows[..at])
     invariant found.indexes_listings(rows[..at])
-    invariant is_well_nested(rows[..at])
+
+    // The top level has just what the rows so far put there.
     invariant is_contents(found.top_level, rows[..at], none, found.rows_by_number.keys())
+
+    // So has each listing.
     invariant every listing in found.listings {
       is_listing(listing, rows[..at], found.rows_by_number.keys())
     }

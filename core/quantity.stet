@@ -99,7 +99,6 @@ pub proof fn scales_alike(factor: Ratio, a: Quantity, b: Quantity, c: Quantity, 
 
   prove a.value().times(d.value()) == b.value().times(c.value()) by {
     product_of_values(a, d)
-    product_of_values(b, c)
     ratio.equal_ratios(
       a.numerator.value() * d.numerator.value(),
       a.denominator.value() * d.denominator.value(),
@@ -108,7 +107,6 @@ pub proof fn scales_alike(factor: Ratio, a: Quantity, b: Quantity, c: Quantity, 
     )
   }
 
-  ratio.commutes(factor, b.value())
   ratio.times_associates(b.value(), factor, d.value())
   ratio.cancels(b.value(), factor.times(d.value()), c.value())
 }

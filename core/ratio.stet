@@ -52,9 +52,6 @@ proof fn same_lowest_terms(a: Int, b: Int, c: Int, d: Int) {
   decreases a + b
   claim lowest_terms(a, b) == lowest_terms(c, d)
 
-  prove (a == 0) == (c == 0)
-  prove (a >= b) == (c >= d)
-
   if a >= b {
     same_lowest_terms(a - b, b, c - d, d)
   } else if a > 0 {
@@ -67,8 +64,6 @@ pub proof fn equal_ratios(a: Int, b: Int, c: Int, d: Int) {
   claim (Ratio(a, b) == Ratio(c, d)) == (a * d == c * b)
 
   if a * d == c * b { same_lowest_terms(a, b, c, d) }
-  x = Ratio(a, b)
-  if x == Ratio(c, d) { prove a * d * x.below == c * b * x.below }
 }
 
 pub proof fn sum_of_ratios(a: Int, b: Int, c: Int, d: Int) {
@@ -76,8 +71,6 @@ pub proof fn sum_of_ratios(a: Int, b: Int, c: Int, d: Int) {
   claim Ratio(a, b).plus(Ratio(c, d)) == Ratio(a * d + c * b, b * d)
 
   (x, y) = (Ratio(a, b), Ratio(c, d))
-  prove x.above * b * (y.below * d) == a * x.below * (y.below * d)
-  prove y.above * d * (x.below * b) == c * y.below * (x.below * b)
   equal_ratios(x.above * y.below + y.above * x.below, x.below * y.below, a * d + c * b, b * d)
 }
 
@@ -86,7 +79,6 @@ pub proof fn product_of_ratios(a: Int, b: Int, c: Int, d: Int) {
   claim Ratio(a, b).times(Ratio(c, d)) == Ratio(a * c, b * d)
 
   (x, y) = (Ratio(a, b), Ratio(c, d))
-  prove (x.above * b) * (y.above * d) == (a * x.below) * (c * y.below)
   equal_ratios(x.above * y.above, x.below * y.below, a * c, b * d)
 }
 
@@ -98,12 +90,8 @@ pub proof fn zero_and_one(x: Ratio) {
   claim x.times(Ratio.zero()) == Ratio.zero() and Ratio.zero().times(x) == Ratio.zero()
 
   is_own_ratio(x)
-  sum_of_ratios(x.above, x.below, 0, 1)
-  sum_of_ratios(0, 1, x.above, x.below)
   product_of_ratios(x.above, x.below, 1, 1)
-  product_of_ratios(1, 1, x.above, x.below)
   product_of_ratios(x.above, x.below, 0, 1)
-  product_of_ratios(0, 1, x.above, x.below)
   equal_ratios(0, x.below, 0, 1)
 }
 
@@ -115,7 +103,6 @@ pub proof fn plus_associates(x: Ratio, y: Ratio, z: Ratio) {
   claim x.plus(y).plus(z) == x.plus(y.plus(z))
 
   is_own_ratio(x)
-  is_own_ratio(z)
   sum_of_ratios(x.above * y.below + y.above * x.below, x.below * y.below, z.above, z.below)
   sum_of_ratios(x.above, x.below, y.above * z.below + z.above * y.below, y.below * z.below)
 }
@@ -124,7 +111,6 @@ pub proof fn times_associates(x: Ratio, y: Ratio, z: Ratio) {
   claim x.times(y).times(z) == x.times(y.times(z))
 
   is_own_ratio(x)
-  is_own_ratio(z)
   product_of_ratios(x.above * y.above, x.below * y.below, z.above, z.below)
   product_of_ratios(x.above, x.below, y.above * z.above, y.below * z.below)
 }

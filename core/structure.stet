@@ -156,8 +156,6 @@ fn Structure.add_needs(
 
   proof @nothing_passed_down(needed, count.value())
   for at, component in components {
-    invariant @is_passed_down(old needed, needed, components[..at], count.value())
-
     spec before = needed
     needed[component.part] = needed[component.part].plus(count.times(component.quantity))
     proof @one_more_passed_down(old needed, before, needed, components, at, count.value())

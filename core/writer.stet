@@ -179,11 +179,7 @@ fn push_lines(
 ) {
   claim are_pushed(old pending, pending, components, level, parent, under)
 
-  for at, component in reverse components {
-    invariant are_pushed(old pending, pending, components[at..], level, parent, under)
-
-    pending.push(Pending { component, level, parent, under })
-  }
+  for component in reverse components { pending.push(Pending { component, level, parent, under }) }
 }
 
 fn add_line(edit report: Text, line: Str, max_bytes: Size) fails Problem {

@@ -52,8 +52,6 @@ proof fn after_row(
   } by {
     earlier = rows_inside(rows[..at], parent, numbers[other])
     prove is_usage(before.get(other), earlier)
-    prove rows_inside(rows[..at + 1], parent, numbers[other])
-      == if rows[at].parent == parent and other == part { earlier + [rows[at]] } else { earlier }
     prove sum_of(earlier + [rows[at]]) == sum_of(earlier).plus(rows[at].entry.quantity.value())
   }
 }

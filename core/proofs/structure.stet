@@ -48,6 +48,7 @@ spec fn Structure.has_totals_from(self, totals: [Need], at: Int) -> Bool {
     and totals.all_distinct(need => need.number)
 }
 
+// Whether `after` is `before` with `count` times these components added.
 spec fn Structure.is_passed_down(
   self,
   before: [Quantity],
@@ -86,15 +87,11 @@ proof fn Structure.owed_after_adding(
   added = extra.times(@amount_in_one(id, part))
   ratio.plus_associates(rest, term, added)
   if id == last {
-    prove after[..last] == before[..last]
     ratio.distributes(in_one, before[id].value(), extra)
-    ratio.commutes(in_one, after[id].value())
-    ratio.commutes(in_one, before[id].value())
     ratio.commutes(in_one, extra)
   } else {
     @owed_after_adding(before[..last], after[..last], id, extra, part)
     ratio.plus_associates(rest, added, term)
-    ratio.commutes(added, term)
   }
 }
 
@@ -104,8 +101,6 @@ proof fn Structure.nothing_passed_down(self, needed: [Quantity], count: Ratio) {
   ratio.zero_and_one(count)
   prove every part in 0..@parts.size {
     @owed(needed, part).plus(Ratio.zero()) == @owed(needed, part)
-  } by {
-    ratio.zero_and_one(@owed(needed, part))
   }
 }
 
@@ -126,14 +121,12 @@ proof fn Structure.one_more_passed_down(
   claim @is_passed_down(start, after, components[..at + 1], count)
 
   (id, quantity) = (components[at].part, components[at].quantity.value())
-  prove components[..at + 1][..at] == components[..at]
   prove every part in 0..@parts.size {
     @owed(after, part)
       == @owed(start, part).plus(count.times(@amount_in(components[..at + 1], part)))
   } by {
     so_far = @amount_in(components[..at], part)
     added = quantity.times(@amount_in_one(id, part))
-    prove @amount_in(components[..at + 1], part) == so_far.plus(added)
     @owed_after_adding(before, after, id, count.times(quantity), part)
     ratio.times_associates(count, quantity, @amount_in_one(id, part))
     ratio.distributes(count, so_far, added)

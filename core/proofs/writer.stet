@@ -93,7 +93,6 @@ proof fn after_line(
   claim complete_the_report(after, lines + [line], structure)
 
   (more, rest) = (lines + [line], before[..before.size - 1])
-  prove every at in 0..=lines.size { more[..at] == lines[..at] }
   prove every at, earlier in more { earlier.under < at }
   prove written_under(more, lines.size).size == 0 and pending_under(rest, lines.size).size == 0
   prove every at in -1..more.size {
@@ -108,7 +107,6 @@ proof fn after_line(
       lines.size,
       at,
     )
-    prove written_under(more, at) == written_under(lines, at) + written_under([line], at)
     prove pending_under(before, at) == written_under([line], at) + pending_under(rest, at)
   }
 }
