@@ -48,6 +48,16 @@ export fn read_report(report: [u8], chosen: Convention?) -> PartsList fails Prob
     }
   }
 
+  // Each problem reaches the caller, so no guess takes a question's place, and there are no others.
+  claim if Outline.parse(report) returns parsed
+      and combine_choices(parsed.declaration, chosen) returns choice {
+    if Catalog(parsed) returns gathered {
+      if interpret(gathered, choice) fails problem { fails problem } else { succeeds }
+    } else {
+      Catalog(parsed) fails problem and fails problem
+    }
+  }
+
   outline = Outline.parse(report)
   convention = combine_choices(outline.declaration, chosen)
   catalog = Catalog(outline)
