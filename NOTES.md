@@ -42,3 +42,6 @@
   alone is refused, and so are outline numbers such as `1.2`.
 - A form feed at the start of a line isn't indentation. Anywhere else it counts as a space.
 - Only one problem is reported at a time. A cycle is reported ahead of a conflict in quantities.
+- For each link of a cycle, the lines named are those of the first place that puts the one part
+  inside the other.
+- A repeated assembly is compared with its first listing, so a conflict names that one.

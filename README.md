@@ -91,29 +91,58 @@ No other header or footer is recognized. **In a dotted report, any other uninden
 by a number, such as `Rev 3`, is a top-level part,** and the dotted lines below it go inside it.
 
 ## What's proved
-These hold for every call that returns.
-- Adding, multiplying and dividing quantities is exact, and so is turning a quantity per parent into
-  a total and back.
-- Given the lines' levels, each goes inside the nearest line above it that has a lower level.
-- A list in which an assembly contains itself is never accepted.
-- A convention is only used if every listing of an assembly agrees under it, and it's never the
-  opposite of what the caller chose or the report states.
-- The caller is asked to choose exactly when there's no such choice, both conventions fit, and they
-  give different assemblies. Otherwise, if an allowed convention fits, its answer is returned.
+These hold for every call that returns. They start from the report's *rows*, which are its lines once
+each one's level, part number, quantity and "see above" have been read. They end at what the exports
+in parts.stet return.
 
-The last three are about the assemblies that were gathered from the lines. Reading the lines,
-gathering them, building each convention's answer and passing it on to C++ are only tested.
+- **Arithmetic.** Adding, multiplying and dividing quantities is exact, and so is turning a quantity
+  per parent into a total and back. An amount's `fraction` is exact, and is only missing if it
+  doesn't fit.
+- **Assemblies.** You get each of the report's parts once, and no assembly contains itself. The top
+  level, and every listing of every assembly, has just the parts and quantities that you're given,
+  under the convention that you're told. If you're told none, that's so under both. The convention
+  is never the opposite of what you chose or the report states (core/fidelity.stet).
+- **Totals.** They have each basic part once, in order of part number. Each is the sum, over every
+  use of the part, of the quantities multiplied down from the top (core/structure.stet).
+- **The choice.** If the rows have no other problem, you're asked to choose exactly when neither you
+  nor the report has chosen, both conventions fit, and they give different assemblies. Otherwise, if
+  an allowed convention fits, you get its answer (core/choice.stet).
+- **Conflicts.** If listings rule out the chosen convention, you're told the lines of two listings of
+  one assembly that disagree under it, and their lines for a part that they disagree about. If they
+  rule out both, you're told that for each. No other line is named (core/conflict.stet).
+- **Other refusals.** Rows are only refused for an undefined part, 0 of an assembly, contents under
+  "see above" or a part with two units if they have that problem. Recognizing a unit is only tested.
+- **Writing.** A report has the top-level parts, and all of an assembly's components at every use if
+  it's expanded. If it's abbreviated, it has them at the first use alone, and each later one says
+  "see above". Every line has the right level, and the exact quantity for the convention, and the
+  report is within `max_bytes` (core/writer.stet). How a line is spelled is only tested.
+
+The function that finds each row's parent is proved to pick the nearest row above with a lower
+level. Reading those levels, and storing its answer in the rows, are only tested.
 
 ## What's checked at run time
-Every report that's written is read back before it's returned. If any basic part's total differs,
-`write` throws, and returns nothing.
+If one of these checks fails, the call throws, and returns nothing.
+- Every report that's written is read back before it's returned, and has to have the same total of
+  every basic part. Both sets of totals are the proved ones.
+- A cycle is found by Stet's graph library, and each of its links is then looked up in the report.
+  Given that check, it's proved that the problem names the two lines of each link, and no line that
+  isn't on the cycle (core/cycle.stet).
 
 ## What's only tested
-- The totals themselves, the choice of convention and the text of all eight ways of writing a list,
-  against a plain model of generated products (tests/model.tests).
+tests/model.tests compares the library with a plain reader and writer, which share no code with it
+but Stet's big integers. They have to agree on the assemblies, the totals and the rewritten text, or
+on the problem and its exact lines. The generated reports have fractions, zeros, huge quantities,
+several top-level parts, lines in any order, parts on two lines and up to two mistakes. Every
+arrangement of up to four lines is tried too, with quantities of 1 and 2. Those and other tests are
+all that cover:
+- Reading a line's text as a row, and spelling a line or an amount's `text`.
+- That quantities are in lowest terms, so that `0.5` and `1/2` are the same. If they weren't, you
+  could be asked a needless question or told of a false conflict.
 - That page lines and form feeds between the rows change neither the answer nor the rows that a
   problem names, and that a part called Page or Sheet survives rewriting.
-- Which lines a problem names, that only real cycles are refused, and that `0.5` and `1/2` count as
-  the same quantity.
+- The order of parts and components, each part's description and `line`, the lines of the other
+  problems, and every message.
+- That two units, or 0 of an assembly on a line other than its definition, are always refused, and
+  that `write` only refuses a report that's too long.
 - That damaged, long, deep and repetitive reports end in an answer or a problem.
 - The C++ interface and the caller, which test/hosts.sh builds and runs.
