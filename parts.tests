@@ -162,3 +162,25 @@ test "a part is quoted if its line would be a page line once it's rewritten" {
 test "any other unindented word and number is a top-level part" {
   expect listed(read_report("A 1\nRev 3\n.B 1", :per_parent).top_level()) == "1 A, 3 Rev"
 }
+
+test "a page may end with a form feed and no line end" {
+  report = each(
+    "BIKE 1\n.FRAME 1\u{c}.SEAT 1",
+    "BIKE 1\n.FRAME 1\nPage 1\u{c}.SEAT 1",
+    "BIKE 1\n.FRAME 1\u{c}Part Qty\u{c}.SEAT 1\u{c}",
+    "FRAME 1\n  \u{c}SEAT 1",
+  )
+  expect listed(read_report(report, none).totals()) == "1 FRAME, 1 SEAT"
+}
+
+test "a break that may or may not end a row is refused, unless it's beside a line end" {
+  mark = each("\u{b}", "\u{85}", "\u{2028}", "\u{2029}")
+  expect read_report("BIKE 1\n.FRAME 1{mark}.SEAT 1", none) fails Problem {
+    kind: :bad_line,
+    lines: [2],
+    ..,
+  }
+
+  report = "BIKE 1{mark}\n{mark}\n{mark}.FRAME 1 {mark}\u{c}.SEAT 1{mark}"
+  expect listed(read_report(report, none).totals()) == "1 FRAME, 1 SEAT"
+}
