@@ -251,38 +251,52 @@ fn PageLine.printed(self) -> Text {
   "{@indent?.written else ""}{line}"
 }
 
-// A page may have a page line, and may begin with a form feed.
-type PageMark = line(PageLine) | form_feed
+// A page may have a page line, may begin with a form feed, and may end with one in place of its
+// last line end.
+type PageMark = line(PageLine) | form_feed(Gap?) | last_line
 
 data PageBreak { place: u8, mark: PageMark }
 
-// `row` is the line's position among the document's rows, if it's one of them.
-data PrintedLine { text: Text, row: Int? }
+// `is_row` says whether the line is one of the document's rows.
+data PrintedLine { text: Text, is_row: Bool, ending: Text = "\n" }
 
-fn paginated(rows: [Text], breaks: [PageBreak]) -> List<PrintedLine> {
-  var lines = List.filled_by(rows.size, row => PrintedLine { text: rows[row], row })
+// `line_of_row` has the number of the line that an editor shows each row on.
+data Printout { text: Text = "", line_of_row: List<Int> = [] }
+
+fn paginated(rows: [Text], breaks: [PageBreak]) -> Printout {
+  var lines = rows.map(text => PrintedLine { text, is_row: true })
   for page_break in breaks {
     match page_break.mark {
       :line(page_line) => {
         at = page_break.place % (lines.size + 1)
-        lines.insert(at, PrintedLine { text: page_line.printed(), row: none })
+        lines.insert(at, PrintedLine { text: page_line.printed(), is_row: false })
       }
-      :form_feed => lines[page_break.place % lines.size].text.insert(0, "\u{c}")
+      :form_feed(gap) => {
+        lines[page_break.place % lines.size].text.insert(0, "{gap?.written else ""}\u{c}")
+      }
+      :last_line => lines[page_break.place % lines.size].ending = "\u{c}"
     }
   }
 
-  lines
-}
-
-// What a caller learns from these lines, with each line number turned into the row that's there.
-fn findings(lines: [PrintedLine], chosen: Convention?) -> Text {
-  list = read_report(lines.map(line => line.text).join("\n"), chosen) catch problem {
-    return "{problem.kind.name} in rows {problem.lines.map(line => lines[line - 1].row else -1)}"
+  var printout = Printout {}, number = 1
+  for line in lines {
+    if line.is_row { printout.line_of_row.push(number) }
+    printout.text.add(line.text + line.ending)
+    if line.ending == "\n" { number += 1 }
   }
 
-  rows = list.parts().map(part => lines[part.line - 1].row else -1)
+  printout
+}
+
+// What a caller learns from a report, with each line number changed by `renumber`.
+fn findings(report: Str, chosen: Convention?, renumber: fn(Int) -> Int) -> Text {
+  list = read_report(report, chosen) catch problem {
+    return "{problem.kind.name} in lines {Set.of(problem.lines.map(renumber)).keys()}"
+  }
+
+  lines = list.parts().map(part => renumber(part.line))
   convention = list.convention()?.name else "either"
-  "{convention} {listed(list.top_level())} {listed(list.totals())} {summary(list)} in rows {rows}"
+  "{convention} {listed(list.top_level())} {listed(list.totals())} {summary(list)} in lines {lines}"
 }
 
 test "wherever the pages break, the answer is the same" (
@@ -291,17 +305,58 @@ test "wherever the pages break, the answer is the same" (
   chosen: Convention?,
 ) {
   rows = document.rows()
-  expect findings(paginated(rows, breaks), chosen) == findings(paginated(rows, []), chosen)
+  printout = paginated(rows, breaks)
+  expect findings(printout.text, chosen, line => line)
+    == findings(rows.join("\n"), chosen, line => printout.line_of_row[line - 1])
 }
 
 test "wherever the pages break, a sound report has its product's totals" (
   document: Document,
   breaks: List<PageBreak>,
 ) {
-  lines = paginated(Document { ..document, flaws: [] }.rows(), breaks)
+  printout = paginated(Document { ..document, flaws: [] }.rows(), breaks)
   chosen = if document.states_convention { none } else { some(document.style.convention) }
-  list = read_report(lines.map(line => line.text).join("\n"), chosen)
-  expect listed(list.totals()) == document.sketch.product().totals()
+  expect listed(read_report(printout.text, chosen).totals()) == document.sketch.product().totals()
+}
+
+// These are all that Unicode has.
+table LineBreak       | written: Str {
+  line_feed           | "\n"
+  carriage_return     | "\r"
+  both                | "\r\n"
+  vertical_tab        | "\u{b}"
+  form_feed           | "\u{c}"
+  next_line           | "\u{85}"
+  line_separator      | "\u{2028}"
+  paragraph_separator | "\u{2029}"
+}
+
+// A row is never taken for more of the row before it, nor the rest of a description for a row.
+test "whatever breaks its lines, a report has its product's totals or is refused" (
+  sketch: Sketch,
+  style: Style,
+  at: u8,
+  mark: LineBreak,
+  is_in_description: Bool,
+) {
+  product = sketch.product()
+  var rows = printed(product.lines(style), style).lines().map(row => "{row}\n")
+  ends_row = mark is :line_feed | :carriage_return | :both | :form_feed
+  row = at % rows.size
+  rest = if is_in_description and not ends_row {
+    "  Hex{mark.written}M6 20 mm\n"
+  } else {
+    mark.written
+  }
+
+  rows[row] = rows[row].trim_end() + rest
+
+  list = read_report(rows.join(""), style.convention) catch problem {
+    expect not ends_row and problem.kind is :bad_line and problem.lines == [row + 1]
+    return
+  }
+
+  expect listed(list.totals()) == product.totals()
 }
 
 test "a part that looks like a page line is kept, however it's marked and rewritten" (
