@@ -1,10 +1,5 @@
 # Notes
 
-## Open questions
-- **Does any supplier end a page with a form feed and no line end?** README.md's format stands, so a
-  form feed in the middle of a line is a space. A part that follows one would be lost, as part of
-  that line's description or of its page line.
-
 ## Rules that must always hold
 1. However a list is rewritten, I need exactly as much of every basic part as before. Nothing is
    rounded, and nothing overflows.
@@ -40,7 +35,9 @@
   but only the abbreviations in core/units.stet are recognized.
 - A level may not jump by more than one, or be lower than the first part's. Indenting by spaces
   alone is refused, and so are outline numbers such as `1.2`.
-- A form feed at the start of a line isn't indentation. Anywhere else it counts as a space.
+- A form feed ends a row as a line end does, but doesn't count in line numbers.
+- A vertical tab, U+0085, U+2028 or U+2029 with text on both sides is refused, since it might end a
+  row or only wrap a description.
 - Only one problem is reported at a time. A cycle is reported ahead of a conflict in quantities.
 - For each link of a cycle, the lines named are those of the first place that puts the one part
   inside the other.

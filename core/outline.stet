@@ -1,5 +1,6 @@
 // A report as it's written: its rows, and which goes inside which.
 
+import unicode
 import ./convention { Convention, parse_declaration }
 import ./entry { Entry, is_see_above }
 import ./level { LevelStyle, split_level, style_of }
@@ -18,7 +19,12 @@ pub fn Outline.parse(report: [u8]) -> Outline fails Problem {
   for index, bytes in split_lines(report) {
     line = index + 1
     text = bytes.utf8() else fail Problem(:bad_line, [line], "the text isn't UTF-8")
-    reader.add_line(with_plain_spaces(text), line)
+
+    // Nothing runs on over a page break. Editors don't count one as a line, so nor does this.
+    for piece in text.split('\u{c}') {
+      refuse_other_breaks(piece, line)
+      reader.add_line(with_plain_spaces(piece), line)
+    }
   }
 
   if reader.rows.is_empty() { fail Problem(:empty, [], "the report lists no parts") }
@@ -36,11 +42,21 @@ fn split_lines(report: [u8]) -> List<[u8]> {
   lines
 }
 
-// Tabs, form feeds and no-break spaces all look like a gap, so they all count as one. But a form
-// feed before the line only starts a page, and doesn't move the margin.
+// Some programs end a row with one of these, and others wrap a description with it. A wrong guess
+// would lose a part or invent one.
+fn refuse_other_breaks(text: Str, line: Int) fails Problem {
+  for char in unicode.trim(text).chars {
+    if char is '\u{b}' | '\u{85}' | '\u{2028}' | '\u{2029}' {
+      code = Int(char).hex(4).upper_ascii()
+      fail Problem(:bad_line, [line], "replace the character U+{code} with a line end or a space")
+    }
+  }
+}
+
+// Tabs and no-break spaces look like a gap too, so they count as one.
 fn with_plain_spaces(text: Str) -> Text {
   var plain = ""
-  for char in text.trim_start_chars("\u{c}").chars {
+  for char in text.chars {
     plain.push_char(if char.is_space() { ' ' } else { char })
   }
 
