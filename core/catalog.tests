@@ -47,6 +47,11 @@ test "a part can't be measured in two units" {
   expect refusal("BOLT 1 EA\nBOLT 2 pcs.") == "accepted"
 }
 
+test "a unit is still a unit with a comma after it, or in brackets" {
+  (one, other) = each(("m, red", "cm, red"), ("(m) red", "(cm) red"), ("m²", "m"))
+  expect refusal("WIRE 2 {one}\nWIRE 50 {other}").starts_with("conflict: lines 1, 2:")
+}
+
 test "a part keeps its first description, unless a later one gives its unit" {
   expect catalog_of("W 1\nW 1 Front\nW 1 Rear").parts[0].description == "Front"
   expect catalog_of("W 1 Wire\nW 1 m Red\nW 1 m Blue").parts[0].description == "m Red"
