@@ -32,7 +32,8 @@
 - A page line's N and M are whole words, so `Page 2.5`, `Page 2,` and `Sheet 2 of 3mm` aren't page
   lines.
 - Units are never converted. A part whose descriptions begin with two different units is refused,
-  but only the abbreviations in core/units.stet are recognized.
+  but only the abbreviations in core/units.stet are recognized. One may be in brackets, or have a
+  comma, a colon, a semicolon or a full stop after it.
 - A level may not jump by more than one, or be lower than the first part's. Indenting by spaces
   alone is refused, and so are outline numbers such as `1.2`.
 - A form feed ends a row as a line end does, but doesn't count in line numbers.

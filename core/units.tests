@@ -9,5 +9,7 @@ test unit_of {
   "pcs. Bolts" => "ea"
   ""           => none
   "Inner tube" => none
+  "L-bracket"  => none
+  "M2.5 screw" => none
   "Red m"      => none
 }
