@@ -184,3 +184,9 @@ test "a break that may or may not end a row is refused, unless it's beside a lin
   report = "BIKE 1{mark}\n{mark}\n{mark}.FRAME 1 {mark}\u{c}.SEAT 1{mark}"
   expect listed(read_report(report, none).totals()) == "1 FRAME, 1 SEAT"
 }
+
+test "\"see above\" counts, whatever punctuation touches it" {
+  remark = each("Road wheel(see above)", "Road wheel,see above", "\{see above}", "“see above”")
+  expect listed(read_report("W 1\n.X 2\nK 1\n.W 1 {remark}", none).totals()) == "4 X"
+  expect read_report("K 1\n.W 1 {remark}", none) fails Problem { kind: :undefined, lines: [2], .. }
+}
