@@ -64,3 +64,41 @@ test "however units are worded, quantities are added just when their units are t
     }
   }
 }
+
+table Mark     | written: Str {
+  space        | " "
+  comma        | ","
+  full_stop    | "."
+  hyphen       | "-"
+  dash         | "—"
+  ellipsis     | "…"
+  slash        | "/"
+  star         | "*"
+  exclamation  | "!"
+  open_round   | "("
+  close_round  | ")"
+  open_curly   | "\{"
+  close_curly  | "}"
+  open_quote   | "“"
+  close_quote  | "”"
+  wide_bracket | "（"
+}
+
+type Marks = List<Mark> where 1 <= it.size <= 3
+
+fn spelled(marks: Marks) -> Text { marks.map(mark => mark.written).join("") }
+
+test "however it's set off, \"see above\" stands for an assembly's contents" (
+  before: Marks,
+  after: Marks,
+) {
+  reference = "{each("", "Road wheel")}{spelled(before)}See above{spelled(after)}{each("", "p2")}"
+  expect read_report("W 1\n.X 2\nW 2 {reference}", :per_parent).totals()[0].amount.text == "6"
+  expect read_report("W 2 {reference}", none) fails Problem { kind: :undefined, .. }
+}
+
+// Such a line has no quantity. Taking it for the "see above" of the row before would lose its part.
+test "a part number and \"see above\" alone are refused" (before: Marks, after: Marks) {
+  report = "W 1\n.X 2\nW 2\n.K{spelled(before)}see above{spelled(after)}"
+  expect read_report(report, :per_parent) fails Problem { kind: :bad_line, lines: [4], .. }
+}
