@@ -25,7 +25,8 @@
 - Two listings of an assembly agree whatever the order of their lines.
 - The caller has to choose if the conventions give different assemblies, even with the same totals.
 - "see above" is accepted if the definition is below, or is of a basic part. It's refused if there's
-  no definition, or if the line has contents too. Text after it is dropped.
+  no definition, or if the line has contents too. Any punctuation may touch its two words, and text
+  after them is dropped.
 - A basic part may have a quantity of 0. An assembly may not.
 - A part keeps one description, which is the first that begins with a unit, or else the first.
   Comments, headings and page lines aren't written back.

@@ -15,31 +15,52 @@ pub fn Entry.parse(text: Str, line: Int) -> Entry fails Problem {
   quantity = Quantity.parse(written)
     else fail Problem(:bad_line, [line], "expected a quantity after {number}, but found {written}")
 
-  remarks = words[1..]
+  remarks = words[1..].join(" ")
   see_above = find_see_above(remarks)
-  description = remarks[..see_above else remarks.size].join(" ")
+  description = if see_above is some(at) { without_last_marks(remarks[..at]) } else { remarks[..] }
   Entry { number, quantity, description, says_see_above: see_above is not none }
 }
 
-// Whether the text is "see above" and nothing else.
+// Whether the text is "see above" and nothing else but punctuation.
 pub fn is_see_above(text: Str) -> Bool {
-  words = text.words_n(3)
-  words.size == 2 and find_see_above(words) is not none
+  after_see_above(text) is some(rest) and next_word(rest).0.is_empty()
 }
 
-const punctuation = ascii_set("()[]<>*'\".,;:-")
-
-fn find_see_above(words: [Str]) -> Size? {
-  for at in 1..words.size {
-    if is_word(words[at - 1], "see") and is_word(words[at], "above") { return at - 1 }
+fn find_see_above(text: Str) -> Size? {
+  var rest = text
+  while not rest.is_empty() {
+    if after_see_above(rest) is not none { return text.size - skip_marks(rest).size }
+    rest = next_word(rest).1
   }
 
   none
 }
 
-fn is_word(written: Str, word: Str) -> Bool {
-  written.trim_chars(punctuation).equals_no_case_ascii(word)
+// Returns the rest of a text whose first two words are "see above".
+fn after_see_above(text: Str) -> Str? { after_word(try after_word(text, "see"), "above") }
+
+fn after_word(text: Str, expected: Str) -> Str? {
+  (word, rest) = next_word(text)
+  if word.equals_no_case_ascii(expected) { rest } else { none }
 }
+
+// Returns the first run of letters and digits, and what follows it.
+fn next_word(text: Str) -> (Str, Str) {
+  unicode.split_prefix_where(skip_marks(text), is_letter_or_digit)
+}
+
+fn skip_marks(text: Str) -> Str {
+  unicode.split_prefix_where(text, char => not is_letter_or_digit(char)).1
+}
+
+// Drops the bracket or other marks that "see above" opens with.
+fn without_last_marks(text: Str) -> Str {
+  unicode
+    .split_suffix_where(text, char => char != ' ' and not is_letter_or_digit(char)).0
+    .trim_end()
+}
+
+fn is_letter_or_digit(char: Char) -> Bool { char.is_digit() or unicode.is_letter(char) }
 
 // Returns a part number as a report has it, which is in quotes if it could be misread.
 pub fn spell_number(number: Str) -> Text {
@@ -86,5 +107,5 @@ fn split_quoted(text: Str) -> (Text, Str)? {
 
 fn begins_like_a_number(word: Str) -> Bool {
   var rest = word
-  rest.next_char() is some(first) and (first.is_digit() or unicode.is_letter(first))
+  rest.next_char() is some(first) and is_letter_or_digit(first)
 }

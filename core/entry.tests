@@ -15,6 +15,9 @@ test fields {
   "WHEEL 2 see above"              => "WHEEL|2||see above"
   "WHEEL 2 Road wheel (See Above)" => "WHEEL|2|Road wheel|see above"
   "WHEEL 2 SEE ABOVE, for details" => "WHEEL|2||see above"
+  "WHEEL 2 Road wheel(see above)"  => "WHEEL|2|Road wheel|see above"
+  `PIPE 2 Bore 1/2" “see-above”`   => `PIPE|2|Bore 1/2"|see above`
+  "MAP 1 Müggelsee above Berlin"   => "MAP|1|Müggelsee above Berlin"
   "TANK 1 Tennessee above ground"  => "TANK|1|Tennessee above ground"
   ""                               => "line 7: there's no part number"
   "BOLT"                           => "line 7: BOLT has no quantity"
