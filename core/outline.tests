@@ -59,6 +59,23 @@ test "nothing that could be a part is skipped" {
   expect nesting(concat(["A 1\n.B 1 ", [0xe9]])) == "bad_line: line 2: the text isn't UTF-8"
 }
 
+test "a heading that puts the level or the part number after the quantity is refused" {
+  report = each(
+    "Part Qty Level\nBIKE 1 0\nWHEEL 2 1\nSPOKE 36 2",
+    "Level Item No. Qty Part No.\n0 1 1 BIKE\n1 2 2 WHEEL\n2 3 36 SPOKE",
+  )
+  expect nesting(report).starts_with("bad_line: line 1")
+}
+
+test "a heading may go on to name other columns" {
+  heading = each(
+    "Level Part Qty Part Description",
+    "Level Item Qty Item Description",
+    "Lvl Part No. Qty Description Stock Level",
+  )
+  expect nesting("{heading}\n0 A 1\n1 B 2") == "A, B in A"
+}
+
 test "a report with no parts is refused" {
   expect nesting(each("", "\n\n", "# Nothing yet")) == "empty: the report lists no parts"
 }
