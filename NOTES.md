@@ -30,6 +30,8 @@
 - A basic part may have a quantity of 0. An assembly may not.
 - A part keeps one description, which is the first that begins with a unit, or else the first.
   Comments, headings and page lines aren't written back.
+- A heading is refused unless its columns begin with any level, then the part, then the quantity. So
+  is `Item Qty` with a later word for the part, and a later `Level` if the first word isn't that.
 - A page line's N and M are whole words, so `Page 2.5`, `Page 2,` and `Sheet 2 of 3mm` aren't page
   lines.
 - Units are never converted. A part whose descriptions begin with two different units is refused,

@@ -3,6 +3,7 @@
 import unicode
 import ./convention { Convention, parse_declaration }
 import ./entry { Entry, is_see_above }
+import ./heading { is_heading }
 import ./level { LevelStyle, split_level, style_of }
 import ./page { is_page_line }
 import ./problem { Problem }
@@ -134,14 +135,6 @@ fn is_decoration(text: Str) -> Bool {
     or text.starts_with("# ")
     or is_heading(text)
     or is_page_line(text)
-}
-
-// Headings in any other order are left to be refused, since those columns would be misread.
-fn is_heading(text: Str) -> Bool {
-  var words = text.words_n(5).map(word => word.trim_suffix(".").lower_ascii())
-  if words.first() is some("level" | "lvl") { _ = words.remove(0) }
-  if words.get(1) is some("number" | "no") { _ = words.remove(1) }
-  words is ["part" | "item" | "component", "qty" | "quantity", ..]
 }
 
 // Returns the position of each row's parent.
