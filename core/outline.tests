@@ -45,6 +45,8 @@ test "a level that's unclear is refused, with its lines" {
     ("0 A 1\n.B 1", "line 2: expected a level number"),
     ("1 A 1\n1.1 B 1", "line 2: expected a level number"),
     ("0 A 1\n99999999999999999999 B 1", "line 2: expected a level number"),
+    ("1.0 4711 1\n1.1 4712 2", "line 1: 1.0 could be a level"),
+    ("001 4711 1\n002 4712 2", "line 1: 001 could be a level"),
     ("A 1\n.1 4711 2", "line 2: the report's levels are dots"),
     ("A 1\n  B 2", "line 2: show levels by dots or numbers"),
     ("see above", `line 1: "see above" has to be`),
