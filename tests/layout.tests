@@ -1,16 +1,16 @@
 // Suppliers lay their reports out in ways that the library doesn't read. Those have to be refused,
 // and never misread.
 
-import ../parts { PartsList, read_report }
+import ../parts { LevelStyle, PartsList, WriteOptions, read_report }
 
 // The part numbers are digits, since those can pass for any other column.
-data Row { level: Int, item: Int, part: Int, quantity: Int }
+data Row { level: Int, outline: Text, item: Int, part: Int, quantity: Int }
 
 const rows: List<Row> = [
-  Row { level: 0, item: 101, part: 4711, quantity: 1 },
-  Row { level: 1, item: 102, part: 4712, quantity: 2 },
-  Row { level: 2, item: 103, part: 4713, quantity: 36 },
-  Row { level: 1, item: 104, part: 4714, quantity: 3 },
+  Row { level: 0, outline: "1", item: 101, part: 4711, quantity: 1 },
+  Row { level: 1, outline: "1.1", item: 102, part: 4712, quantity: 2 },
+  Row { level: 2, outline: "1.1.1", item: 103, part: 4713, quantity: 36 },
+  Row { level: 1, outline: "1.2", item: 104, part: 4714, quantity: 3 },
 ]
 
 fn has_right_totals(list: PartsList) -> Bool {
@@ -48,4 +48,31 @@ test "whatever the order of its columns, a report with a heading is read right o
   }
 
   expect has_right_totals(list)
+}
+
+test "however its levels are numbered, a report is read right or refused" {
+  (is_outline, first, width) = (each(false, true), each(0, 1), each(1..=4))
+  (prefix, suffix) = (each("", "2."), each("", ".", ".0"))
+  var report = ""
+  for row in rows {
+    number = if is_outline { row.outline } else { "{first + row.level}" }
+    report.add("{prefix}{number.pad_start(width, '0')}{suffix} {row.part} {row.quantity}\n")
+  }
+
+  list = read_report(report, :per_parent) catch problem {
+    expect problem.kind is :bad_level
+    expect is_outline or width > 2 or prefix != "" or suffix != ""
+    return
+  }
+
+  expect has_right_totals(list)
+}
+
+test "a part number that's like one of those levels can be quoted, and survives rewriting" {
+  number = each("1.", "1.0", "2.1.1", "001", "10.20.30")
+  list = read_report("\"{number}\" 2 12 mm bolt", none)
+  levels = each(LevelStyle.all)
+  report = list.write(WriteOptions { form: :expanded, convention: :total, levels, max_bytes: 99 })
+  expect read_report(report, none).totals() == list.totals()
+  expect list.totals()[0].number == number
 }
