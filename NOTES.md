@@ -38,7 +38,8 @@
   but only the abbreviations in core/units.stet are recognized. One may be in brackets, or have a
   comma, a colon, a semicolon or a full stop after it.
 - A level may not jump by more than one, or be lower than the first part's. Indenting by spaces
-  alone is refused, and so are outline numbers such as `1.2`.
+  alone is refused, and so are levels such as `1.2` or `002`. An unindented part number like those
+  needs quotes if its description begins with a number, as in `"1.2" 4 12 mm bolt`.
 - A form feed ends a row as a line end does, but doesn't count in line numbers.
 - A vertical tab, U+0085, U+2028 or U+2029 with text on both sides is refused, since it might end a
   row or only wrap a description.

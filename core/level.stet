@@ -1,6 +1,7 @@
 // The dots or the number that a line begins with.
 
 import ./problem { Problem }
+import ./quantity { Quantity }
 
 // A report keeps to one style, which its first part's line sets. Deciding line by line would
 // confuse a level with a part number that's all digits.
@@ -27,6 +28,20 @@ pub fn looks_like_a_level(word: Str) -> Bool {
   1 <= word.size <= 2 and word.bytes.all(byte => byte.is_digit())
 }
 
+// Whether a line could be a level such as `1.2` or `002`, then a part number and a quantity. Those
+// levels aren't read, and if the part number is digits, it would pass for their quantity.
+pub fn may_have_odd_level(line: Str) -> Bool {
+  word = first_word(line)
+  not word.starts_with(".")
+    and not looks_like_a_level(word)
+    and word.split('.').all(group => {
+      digits = group.trim_start_chars("0")
+      digits.is_empty() or looks_like_a_level(digits)
+    })
+    and line.words_n(4) is [_, _, third, ..]
+    and Quantity.parse(third) is not none
+}
+
 // Returns the line's level and the rest of its text.
 pub fn split_level(text: Str, style: LevelStyle, line: Int) -> (Size, Str) fails Problem {
   (dots, rest) = split_dots(text)
@@ -39,6 +54,11 @@ pub fn split_level(text: Str, style: LevelStyle, line: Int) -> (Size, Str) fails
           [line],
           "the report's levels are dots, so if {word} is a part number, put it in double quotes",
         )
+      }
+
+      if may_have_odd_level(text) {
+        explanation = "{word} could be a level, so if it's a part number, put it in double quotes"
+        fail Problem(:bad_level, [line], explanation)
       }
 
       (dots, rest)

@@ -4,7 +4,7 @@ part proofs/writer
 
 import ./convention { Convention }
 import ./entry { in_quotes, spell_number }
-import ./level { LevelStyle }
+import ./level { LevelStyle, may_have_odd_level }
 import ./page { is_page_line }
 import ./problem { Problem }
 import ./quantity { Quantity }
@@ -163,10 +163,14 @@ pub fn write_report(structure: Structure, options: WriteOptions) -> Text fails P
   report
 }
 
-// A line that would be skipped as a page line has its part number in quotes.
+// A part number is in quotes if it would be taken for the start of a page line, or for a level.
 fn part_line(mark: Str, number: Str, quantity: Quantity, remark: Str) -> Text {
   line = "{mark}{spell_number(number)}  {quantity}  {remark}"
-  if is_page_line(line) { "{mark}{in_quotes(number)}  {quantity}  {remark}" } else { line }
+  if is_page_line(line) or may_have_odd_level(line) {
+    "{mark}{in_quotes(number)}  {quantity}  {remark}"
+  } else {
+    line
+  }
 }
 
 // The first component goes on last, so that it's written first.
