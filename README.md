@@ -111,7 +111,8 @@ in parts.stet return.
   one assembly that disagree under it, and their lines for a part that they disagree about. If they
   rule out both, you're told that for each. No other line is named (core/conflict.stet).
 - **Other refusals.** Rows are only refused for an undefined part, 0 of an assembly, contents under
-  "see above" or a part with two units if they have that problem. Recognizing a unit is only tested.
+  "see above" or a part with two units if they have that problem. A part with two units is always
+  refused. Recognizing a unit is only tested.
 - **Writing.** A report has the top-level parts, and all of an assembly's components at every use if
   it's expanded. If it's abbreviated, it has them at the first use alone, and each later one says
   "see above". Every line has the right level, and the exact quantity for the convention, and the
@@ -142,7 +143,7 @@ all that cover:
   problem names, and that a part called Page or Sheet survives rewriting.
 - The order of parts and components, each part's description and `line`, the lines of the other
   problems, and every message.
-- That two units, or 0 of an assembly on a line other than its definition, are always refused, and
-  that `write` only refuses a report that's too long.
+- That 0 of an assembly on a line other than its definition is always refused, and that `write` only
+  refuses a report that's too long.
 - That damaged, long, deep and repetitive reports end in an answer or a problem.
 - The C++ interface and the caller, which test/hosts.sh builds and runs.

@@ -72,7 +72,11 @@ export fn read_report(report: [u8], chosen: Convention?) -> PartsList fails Prob
 }
 
 // Returns the convention that the report was read by, or none if it made no difference.
-export fn PartsList.convention(self) -> Convention? { @reading.convention }
+export fn PartsList.convention(self) -> Convention? {
+  claim every used: Convention { @reading.is_by(used) == (result is none or result == used) }
+
+  @reading.convention
+}
 
 // Returns what's at the report's top level, which is usually one finished product.
 export fn PartsList.top_level(self) -> List<Item> {

@@ -52,17 +52,30 @@ spec fn is_real(problem: Problem, rows: [Row]) -> Bool {
     :zero_assembly => any row in rows {
       row.entry.quantity.is_zero() and is_assembly(row.entry.number, rows)
     }
-    :conflict => not is_well_nested(rows) or any row in rows {
-      any other in rows {
-        row.entry.number == other.entry.number and have_different_units(row, other)
-      }
-    }
+    :conflict => not is_well_nested(rows) or mixes_units(rows)
     else => false
   }
 }
 
 spec fn is_undefined(number: Text, rows: [Row]) -> Bool {
   every row in rows { row.entry.number != number or row.entry.says_see_above }
+}
+
+spec fn mixes_units(rows: [Row]) -> Bool {
+  any row in rows {
+    any other in rows {
+      row.entry.number == other.entry.number and have_different_units(row, other)
+    }
+  }
+}
+
+// Whether each of these rows that has a unit has the one that `description` begins with.
+spec fn keep_to_unit(rows: [Row], positions: [Size], description: Str) -> Bool {
+  every at in positions {
+    if rows.get(at) is some(row) and unit_of(row.entry.description) is some(unit) {
+      unit_of(description) == unit
+    }
+  }
 }
 
 spec fn have_different_units(row: Row, other: Row) -> Bool {
@@ -73,6 +86,7 @@ spec fn have_different_units(row: Row, other: Row) -> Bool {
 
 pub fn Catalog.new(outline: Outline) -> Catalog fails Problem {
   claim if succeeds { result.is_made_from(outline.rows) }
+  claim if succeeds { not mixes_units(outline.rows) }
   claim if fails problem { is_real(problem, outline.rows) }
 
   Gathered { rows_by_number, listings, listing_of_row, top_level } = gather(outline.rows)
@@ -105,6 +119,7 @@ fn undefined(number: Str, lines: [Int]) -> Problem {
 
 // Returns the first of a part's descriptions that has a unit, or failing that the first of any.
 fn choose_description(rows: [Row], positions: [Size]) -> Text fails Problem {
+  claim if succeeds { keep_to_unit(rows, positions, result) }
   claim if fails problem {
     problem.kind is :conflict and any one in positions {
       any other in positions {
@@ -114,8 +129,11 @@ fn choose_description(rows: [Row], positions: [Size]) -> Text fails Problem {
   }
 
   var chosen = positions[0]
-  for at in positions[1..] {
+  for done, at in positions[1..] {
     invariant positions.has(chosen)
+    invariant if rows.get(chosen) is some(best) {
+      keep_to_unit(rows, positions[..done + 1], best.entry.description)
+    }
 
     row = rows[at]
     if row.entry.description.is_empty() { continue }
