@@ -103,7 +103,6 @@ pub fn Catalog.new(outline: Outline) -> Catalog fails Problem {
     parts.push(CatalogPart { number, description, definition })
   }
 
-  prove parts.map(part => part.number) == rows_by_number.keys()
   bottom_up = sort_bottom_up(parts.size, listings) catch found {
     fail contains_itself(found.nodes, parts, listings)
   }

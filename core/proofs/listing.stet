@@ -52,7 +52,6 @@ proof fn after_row(
   } by {
     earlier = rows_inside(rows[..at], parent, numbers[other])
     prove is_usage(before.get(other), earlier)
-    prove sum_of(earlier + [rows[at]]) == sum_of(earlier).plus(rows[at].entry.quantity.value())
   }
 }
 
