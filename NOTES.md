@@ -1,5 +1,18 @@
 # Notes
 
+## Open questions
+- **Should a description that begins with a number be refused?** You settled that `1 1/2` is 1 and a
+  description. By the same rule, `SPOKE 1 500` is 1 spoke, even with the no-break space that a
+  French spreadsheet puts in thousands. And `DIN 933`, a tab and `4` is 933 of a part called DIN.
+  There's no warning. Refusing those would also refuse `BOLT 4 12 mm`.
+- **Should units have a column of their own, or a longer list?** `WIRE 2 metres` and `WIRE 50 cm`
+  add up to 52 cm with no warning. So it goes for `inch`, `lbs` and `km`, and for a unit at the end
+  of a description. But each word that's added can be mistaken: `SCREW 4 M3 x 10` and `SCREW 2 pcs`
+  are refused today, as cubic metres and pieces.
+- **Do numbered reports have footers such as `1 of 2`, or a date?** Your rule skips only Page and
+  Sheet lines. So `1 January 2027` is 2027 of a part called January, and multiplies the deeper lines
+  that follow it. Skipping more forms would lose any real part that looked like one.
+
 ## Rules that must always hold
 1. However a list is rewritten, I need exactly as much of every basic part as before. Nothing is
    rounded, and nothing overflows.
@@ -30,8 +43,8 @@
 - A basic part may have a quantity of 0. An assembly may not.
 - A part keeps one description, which is the first that begins with a unit, or else the first.
   Comments, headings and page lines aren't written back.
-- A heading is refused unless its columns begin with any level, then the part, then the quantity. So
-  is `Item Qty` with a later word for the part, and a later `Level` if the first word isn't that.
+- A heading has to name the level if there is one, then the part, and then the quantity. One that
+  may have the level or the part later, such as `Part Qty Level` or `Item Qty Part`, is refused.
 - A page line's N and M are whole words, so `Page 2.5`, `Page 2,` and `Sheet 2 of 3mm` aren't page
   lines.
 - Units are never converted. A part whose descriptions begin with two different units is refused,

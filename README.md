@@ -62,9 +62,11 @@ int main() {
 `parts()` gives each assembly once, with what goes into one of it. A list never changes, so threads
 can share one.
 
-A million lines take about 4 s and under 1 GB to read, and writing takes up to twice as long again.
-`write` refuses to go over its `max_bytes`, which is 64 MiB unless you change it. For reports that
-you don't trust, give the constructor a `max_memory` too. Nothing limits a call's time.
+A million lines take about 4 s and 1 GB to read, and writing takes up to twice as long again.
+`write` refuses to go over its `max_bytes`, which is 64 MiB unless you change it. That isn't a limit
+on memory: `write` reads its report back, which can take 2 GB for 25 MB of short lines. For reports
+that you don't trust, give the constructor a `max_memory` too. Nothing limits a call's time, and a
+total of 30,000 fractions with different denominators takes half a minute.
 
 ## The format
 A report is UTF-8 text. Each line has these, in this order, with spaces or tabs between them:
@@ -88,7 +90,8 @@ count in line numbers. With a level mark, or in double quotes, Page and Sheet ar
 numbers, as in `.Page 40` or `"Page" 2`, and `write` adds the quotes where they're needed.
 
 No other header or footer is recognized. **In a dotted report, any other unindented word followed
-by a number, such as `Rev 3`, is a top-level part,** and the dotted lines below it go inside it.
+by a number, such as `Rev 3`, is a top-level part,** and the dotted lines below it go inside it. In a
+numbered report, a footer such as `1 of 2` or `1 January 2027` is read as a part at level 1.
 
 ## What's proved
 These hold for every call that returns. They start from the report's *rows*, which are its lines once
@@ -139,8 +142,10 @@ all that cover:
 - Reading a line's text as a row, and spelling a line or an amount's `text`.
 - That quantities are in lowest terms, so that `0.5` and `1/2` are the same. If they weren't, you
   could be asked a needless question or told of a false conflict.
-- That page lines and form feeds between the rows change neither the answer nor the rows that a
-  problem names, and that a part called Page or Sheet survives rewriting.
+- That page lines and form feeds change neither the answer nor the rows that a problem names, and
+  that a part called Page or Sheet survives rewriting.
+- That punctuation hides neither a unit nor "see above" (tests/wording.tests), and that headings in
+  another order and levels such as `1.2` are refused, and not misread (tests/layout.tests).
 - The order of parts and components, each part's description and `line`, the lines of the other
   problems, and every message.
 - That 0 of an assembly on a line other than its definition is always refused, and that `write` only
