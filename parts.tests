@@ -190,3 +190,37 @@ test "\"see above\" counts, whatever punctuation touches it" {
   expect listed(read_report("W 1\n.X 2\nK 1\n.W 1 {remark}", none).totals()) == "4 X"
   expect read_report("K 1\n.W 1 {remark}", none) fails Problem { kind: :undefined, lines: [2], .. }
 }
+
+test "a quantity that has a space in it is refused" {
+  line = each(
+    ".SPOKE 1 500",
+    ".SPOKE 1\u{a0}500",
+    ".SPOKE 1\u{202f}500",
+    ".SPOKE\t1 500",
+    ".TAPE 1 1/2 m",
+  )
+  expect read_report("A 1\n{line}", none) fails Problem { kind: :bad_line, lines: [2], .. }
+}
+
+test "a part number that ends in a number needs its quotes" {
+  line = each(".DIN 933\t4", ".DIN 933 4 Hex bolt")
+  expect read_report("A 1\n{line}", none) fails Problem { kind: :bad_line, lines: [2], .. }
+  expect listed(read_report("A 1\n.\"DIN 933\"\t4", none).totals()) == "4 DIN 933"
+}
+
+test "a description that begins with a number needs wide gaps, and survives rewriting" {
+  expect read_report("0 A 1\n1 BOLT 4 12 mm", none) fails Problem {
+    kind: :bad_line,
+    lines: [2],
+    ..,
+  }
+
+  expect listed(read_report("0 A 1\n1 BOLT 4 12mm", none).totals()) == "4 BOLT"
+
+  list = read_report("0 A 1\n1 BOLT{each("  ", "\t")}4{each("  ", "\t")}12 mm", none)
+  expect listed(list.totals()) == "4 BOLT" and list.parts()[1].description == "12 mm"
+
+  report = list.write(options(each(Form.all), each(Convention.all), each(LevelStyle.all)))
+  read_back = read_report(report, none)
+  expect listed(read_back.totals()) == "4 BOLT" and read_back.parts()[1].description == "12 mm"
+}
