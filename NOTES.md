@@ -1,10 +1,9 @@
 # Notes
 
 ## Open questions
-- **Should a description that begins with a number be refused?** You settled that `1 1/2` is 1 and a
-  description. By the same rule, `SPOKE 1 500` is 1 spoke, even with the no-break space that a
-  French spreadsheet puts in thousands. And `DIN 933`, a tab and `4` is 933 of a part called DIN.
-  There's no warning. Refusing those would also refuse `BOLT 4 12 mm`.
+- **Should a second number count if it couldn't be a quantity as it's written?** Your rule is about
+  a word that could be a quantity, and lets `BOLT 4 12mm` through. So `WIRE 1 500m`, `WIRE 1 500,5`,
+  `SPOKE 1 500, black` and `TAPE 1 ½` are each 1 and a description, with no warning.
 - **Should units have a column of their own, or a longer list?** `WIRE 2 metres` and `WIRE 50 cm`
   add up to 52 cm with no warning. So it goes for `inch`, `lbs` and `km`, and for a unit at the end
   of a description. But each word that's added can be mistaken: `SCREW 4 M3 x 10` and `SCREW 2 pcs`
@@ -26,6 +25,7 @@
 7. A damaged, deep or very repetitive report gives me an answer or an error, and not a crash.
 8. Wherever the pages break, I get the same assemblies and totals, or the same problem about the
    same rows.
+9. A line with a number after its quantity is only read if wide gaps set the quantity apart.
 
 ## Other rules
 - One report has one convention. A report that fits neither convention throughout is refused.
@@ -52,7 +52,9 @@
   comma, a colon, a semicolon or a full stop after it.
 - A level may not jump by more than one, or be lower than the first part's. Indenting by spaces
   alone is refused, and so are levels such as `1.2` or `002`. An unindented part number like those
-  needs quotes if its description begins with a number, as in `"1.2" 4 12 mm bolt`.
+  needs quotes if its description begins with a number, as in `"1.2"  4  12 mm bolt`.
+- A second number still counts if "see above" touches it, as in `WHEEL 1 500(see above)`. A line
+  that has another problem too, such as its level, is refused for that one.
 - A form feed ends a row as a line end does, but doesn't count in line numbers.
 - A vertical tab, U+0085, U+2028 or U+2029 with text on both sides is refused, since it might end a
   row or only wrap a description.

@@ -75,9 +75,16 @@ A report is UTF-8 text. Each line has these, in this order, with spaces or tabs 
 |-|-|
 | Level | Dots (`..SPOKE`, `. . SPOKE`) or a number (`2 SPOKE`, `..2 SPOKE`). A report keeps to dots or to numbers, and its first part is at the top level. |
 | Part number | One word that begins with a letter or a digit. Put any other in double quotes, and double a quote inside them. Where levels are dots, quote one that's just one or two digits too. |
-| Quantity | One word: `12`, `0.25` or `1/3`. There are no signs or thousands separators, and one and a half is `1.5` or `3/2`, since `1 1/2` is 1 and a description. |
+| Quantity | One word: `12`, `0.25` or `1/3`. There are no signs or thousands separators, and one and a half is `1.5` or `3/2`. |
 | Description | Optional. A unit, such as `m` or `kg`, goes at its start. |
 | `see above` | Optional, in place of an assembly's contents. It may be in brackets, or on the next line. |
+
+If the word after the quantity could be a quantity too, as in `SPOKE 1 500`, `TAPE 1 1/2` or
+`DIN 933 4`, the line is refused unless the quantity has a *wide gap* on both sides. A gap is wide if
+it has a tab, or two or more spaces, and a no-break or thin space counts as one space. Quotes round
+the part number make no difference. So write `SPOKE 1500`, `"DIN 933" 4` or `BOLT  4  12 mm`.
+**With wide gaps on both sides, the first number is always the quantity,** so `DIN  933  4` is 933
+of DIN. A word such as `12mm` or `500,5` couldn't be a quantity, and just begins the description.
 
 Blank lines, rules of `-` or `=`, headings such as `Level Part Qty Description`, and comments that
 begin with `#` and a space are skipped. Before its parts, a report may say `Quantities: per parent`
@@ -146,6 +153,8 @@ all that cover:
   that a part called Page or Sheet survives rewriting.
 - That punctuation hides neither a unit nor "see above" (tests/wording.tests), and that headings in
   another order and levels such as `1.2` are refused, and not misread (tests/layout.tests).
+- That a number after a quantity is refused unless wide gaps set the quantity apart
+  (tests/gaps.tests).
 - The order of parts and components, each part's description and `line`, the lines of the other
   problems, and every message.
 - That 0 of an assembly on a line other than its definition is always refused, and that `write` only

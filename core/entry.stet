@@ -21,6 +21,26 @@ pub fn Entry.parse(text: Str, line: Int) -> Entry fails Problem {
   Entry { number, quantity, description, says_see_above: see_above is not none }
 }
 
+// Returns the word after the quantity, if that could be a quantity too.
+pub fn Entry.second_number(self) -> Str? {
+  word = @description.cut(' ').0
+  if Quantity.parse(word) is none { none } else { word }
+}
+
+// `SPOKE 1 500` may be 1500 spokes and `DIN 933 4` may be 4 of DIN 933, so a quantity that a second
+// number follows needs two spaces on each side. `text` is one that Entry.parse accepts.
+pub fn refuse_narrow_gaps(text: Str, second: Str, line: Int) fails Problem {
+  rest = split_number(text, line).1
+  (first, after) = unicode.split_prefix_where(rest.trim_start(), char => char != ' ')
+  if rest.starts_with("  ") and after.starts_with("  ") { return }
+
+  explanation = "{first} and {second} could each be the quantity. "
+    + "If they're one number, write it as one word. "
+    + "If {first} belongs to the part number, put all of that in double quotes. "
+    + "If {second} begins the description, put a tab or two spaces on each side of {first}"
+  fail Problem(:bad_line, [line], explanation)
+}
+
 // Whether the text is "see above" and nothing else but punctuation.
 pub fn is_see_above(text: Str) -> Bool {
   after_see_above(text) is some(rest) and next_word(rest).0.is_empty()
@@ -79,7 +99,7 @@ fn split_number(text: Str, line: Int) -> (Text, Str) fails Problem {
     return split_quoted(text) else fail Problem(:bad_line, [line], "a part number is badly quoted")
   }
 
-  (word, rest) = text.cut(' ')
+  word = text.cut(' ').0
   if word.is_empty() { fail Problem(:bad_line, [line], "there's no part number") }
 
   // Otherwise `--BOLT`, or the `…BOLT` that a word processor makes of three dots, would silently be
@@ -88,7 +108,7 @@ fn split_number(text: Str, line: Int) -> (Text, Str) fails Problem {
     fail Problem(:bad_line, [line], "if {word} is a part number, put it in double quotes")
   }
 
-  (word, rest else "")
+  (word, text[word.size..])
 }
 
 // As in CSV, a quote inside the quotes is doubled.

@@ -2,7 +2,7 @@
 
 import unicode
 import ./convention { Convention, parse_declaration }
-import ./entry { Entry, is_see_above }
+import ./entry { Entry, is_see_above, refuse_narrow_gaps }
 import ./heading { is_heading }
 import ./level { LevelStyle, split_level, style_of }
 import ./page { is_page_line }
@@ -24,7 +24,7 @@ pub fn Outline.parse(report: [u8]) -> Outline fails Problem {
     // Nothing runs on over a page break. Editors don't count one as a line, so nor does this.
     for piece in text.split('\u{c}') {
       refuse_other_breaks(piece, line)
-      reader.add_line(with_plain_spaces(piece), line)
+      reader.add_line(piece, line)
     }
   }
 
@@ -74,7 +74,8 @@ type Reader {
   levels: List<Size> = [],
 }
 
-fn Reader.add_line(edit self, text: Str, line: Int) fails Problem {
+fn Reader.add_line(edit self, written: Str, line: Int) fails Problem {
+  text = with_plain_spaces(written)
   content = text.trim()
   if is_decoration(content) { return }
 
@@ -99,6 +100,12 @@ fn Reader.add_line(edit self, text: Str, line: Int) fails Problem {
 
   entry = Entry.parse(rest, line)
   @check_level(level, line)
+  if entry.second_number() is some(second) {
+    // A tab is as wide as two spaces here, but it's one in a margin or a quoted part number.
+    widened = with_plain_spaces(written.replace("\t", "  "))
+    refuse_narrow_gaps(split_level(widened.trim(), layout.style, line).1, second, line)
+  }
+
   @rows.push(Row { line, entry })
   @levels.push(level)
 }

@@ -81,3 +81,35 @@ test "a heading may go on to name other columns" {
 test "a report with no parts is refused" {
   expect nesting(each("", "\n\n", "# Nothing yet")) == "empty: the report lists no parts"
 }
+
+test "two numbers in a row are named as they're written, with each way to put the line right" {
+  expect nesting("A 1\n.TAPE\t01\u{a0}2/4 m")
+    == "bad_line: line 2: 01 and 2/4 could each be the quantity. "
+      + "If they're one number, write it as one word. "
+      + "If 01 belongs to the part number, put all of that in double quotes. "
+      + "If 2/4 begins the description, put a tab or two spaces on each side of 01"
+}
+
+test "\"see above\" doesn't hide a second number" {
+  ending = each(" see above", "(see above)", ",see above")
+  expect nesting("W 1 500{ending}").starts_with("bad_line: line 1: 1 and 500")
+  expect nesting("W  1  500{ending}") == "W (see above)"
+}
+
+test "two numbers in a row don't matter on a line that's skipped, or has another problem" {
+  expect nesting("A 1\n{each("Page 1 2", "Sheet 1 of 2 3", "# 1 500", "Part Qty 1 2")}") == "A"
+
+  (report, problem) = each(
+    ("A 1\n..B 1 500", "bad_level: lines 1, 2: the level jumps"),
+    ("1 A 1\n0 B 1 500", "bad_level: lines 1, 2: level 0 is outside"),
+    ("A 1\n  B 1 500", "bad_level: line 2: show levels by dots"),
+    ("1.1 4712 2", "bad_level: line 1: 1.1 could be a level"),
+    ("A 1,5 500", "bad_line: line 1: expected a quantity after A"),
+  )
+  expect nesting(report).starts_with(problem)
+}
+
+test "a tab is one space in a margin" {
+  expect nesting("\tA 1\n B\t4\t12 mm") == "A, B"
+  expect nesting("\tA 1\n  B 1").starts_with("bad_level: line 2: show levels by dots")
+}

@@ -34,13 +34,22 @@ test "whatever the order of its columns, a report with a heading is read right o
   columns = Set.of([each(all), each(all), each(all), each(all), each(all)]).keys()
   if not columns.has(:part) or not columns.has(:qty) { return }
 
-  var report = columns.map(column => column.name).join(" ")
+  heading = columns.map(column => column.name).join(" ")
+  gap = each(" ", "  ")
+  var report = copy heading
   for row in rows {
     dots = if columns.has(:level) { "" } else { ".".repeat(row.level) }
-    report.add("\n{dots}{columns.map(column => row.cell(column)).join(" ")}")
+    report.add("\n{dots}{columns.map(column => row.cell(column)).join(gap)}")
   }
 
   list = read_report(report, :per_parent) catch problem {
+    // The heading is sound, but one space doesn't set a quantity apart from another number.
+    if gap == " " and problem.lines == [2] {
+      expect problem.kind is :bad_line
+      expect heading.contains("qty item")
+      return
+    }
+
     expect problem.lines == [1]
     expect not report.starts_with("level part qty")
     expect not report.starts_with("part qty") or columns.has(:level)
@@ -70,7 +79,7 @@ test "however its levels are numbered, a report is read right or refused" {
 
 test "a part number that's like one of those levels can be quoted, and survives rewriting" {
   number = each("1.", "1.0", "2.1.1", "001", "10.20.30")
-  list = read_report("\"{number}\" 2 12 mm bolt", none)
+  list = read_report("\"{number}\"  2  12 mm bolt", none)
   levels = each(LevelStyle.all)
   report = list.write(WriteOptions { form: :expanded, convention: :total, levels, max_bytes: 99 })
   expect read_report(report, none).totals() == list.totals()

@@ -166,7 +166,7 @@ test "whatever can be read can be rewritten, and keeps its parts" (rows: OddRows
     text = row.number.map(piece => pieces[piece]).join("")
     number = if row.is_quoted { "\"{text.replace("\"", "\"\"")}\"" } else { text }
     description = row.description.map(piece => pieces[piece]).join(" ")
-    report.add("{if row.is_inside { 1 } else { 0 }} {number} {row.quantity} {description}\n")
+    report.add("{if row.is_inside { 1 } else { 0 }} {number}  {row.quantity}  {description}\n")
   }
 
   list = read_report(report, :total) catch _ { return }
