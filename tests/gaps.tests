@@ -82,20 +82,15 @@ test "however its columns are spaced, I never get a piece of the quantity or the
   ending: Ending,
 ) {
   (space, column) = (each(Gap.all.filter(gap => not gap.is_wide)), each(Gap.all))
-  (number, quantity, meant) = each(
-    ("SPOKE", "1 500", "1500"),
-    ("SPOKE", "2 000 000", "2000000"),
-    ("TAPE", "1 000.5", "1000.5"),
-    ("TAPE", "1 1/2", "1.5"),
-    ("DIN 933", "4", "4"),
-    ("ISO 4017 8.8", "1/3", "1/3"),
+  (number, quantity) = each(
+    ("SPOKE", "1 500"),
+    ("SPOKE", "2 000 000"),
+    ("TAPE", "1 000.5"),
+    ("TAPE", "1 1/2"),
+    ("DIN 933", "4"),
+    ("ISO 4017 8.8", "1/3"),
   )
   cells = [number, quantity].map(cell => cell.replace(" ", space.written))
   report = "{start.written}{cells.join(column.written)}{ending.written}"
-  total = total_of(number, report) catch problem {
-    expect problem.kind is :bad_line and problem.lines == [2]
-    return
-  }
-
-  expect total == meant
+  expect read_report(report, none) fails Problem { kind: :bad_line, lines: [2], .. }
 }
