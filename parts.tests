@@ -224,3 +224,34 @@ test "a description that begins with a number needs wide gaps, and survives rewr
   read_back = read_report(report, none)
   expect listed(read_back.totals()) == "4 BOLT" and read_back.parts()[1].description == "12 mm"
 }
+
+fn wires(one: Str, other: Str) -> PartsList {
+  read_report("A 1\n.WIRE 2 {one}\n.K 1\n..WIRE 3 {other}", none)
+}
+
+test "a unit that's spelled out isn't added to another unit" {
+  expect read_report("A 1\n.WIRE 2 metres\n.K 1\n..WIRE 50 cm", none) fails Problem {
+    kind: :conflict,
+    lines: [2, 4],
+    ..,
+  }
+
+  (one, other) = each(("lbs", "kg"), ("Inches, red", "(feet)"), ("km", "m"))
+  expect wires(one, other) fails Problem { kind: :conflict, lines: [2, 4], .. }
+}
+
+test "spellings of one unit add up" {
+  (one, other) = each(("Meters", "m"), ("pounds", "lbs"), ("pieces", "ea"))
+  expect listed(wires(one, other).totals()) == "5 WIRE"
+}
+
+test "a description that only looks like a unit is taken for one, unless pcs comes first" {
+  description = each("M3 x 10", "Foot, rubber")
+  expect read_report("A 1\n.S 4 {description}\n.K 1\n..S 2 pcs", none) fails Problem {
+    kind: :conflict,
+    lines: [2, 4],
+    ..,
+  }
+
+  expect listed(read_report("A 1\n.S 4 pcs {description}\n.K 1\n..S 2 pcs", none).totals()) == "6 S"
+}
