@@ -2,26 +2,69 @@
 
 import ../parts { Problem, read_report }
 
+// Returns a unit's abbreviations, and its name in the singular and the plural, with -re or -er.
+fn named(name: Str, abbreviations: Str) -> List<Text> {
+  var spellings = abbreviations.words().map(word => "{word}")
+  plural = match name {
+    "inch" => "inches"
+    "foot" => "feet"
+    else => "{name}s"
+  }
+
+  spellings += ["{name}", plural]
+  if name.strip_suffix("re") is some(stem) { spellings += ["{stem}er", "{stem}ers"] }
+  spellings
+}
+
 // Each list has the spellings of one unit.
 const units: List<List<Text>> = [
-  ["ea", "each", "pc", "pcs"],
-  ["mm"],
-  ["cm"],
-  ["m"],
-  ["in"],
-  ["ft"],
-  ["yd"],
+  named("piece", "ea each pc pcs"),
+  named("millimetre", "mm"),
+  named("centimetre", "cm"),
+  named("metre", "m"),
+  named("kilometre", "km"),
+  named("inch", "in"),
+  named("foot", "ft"),
+  named("yard", "yd yds"),
   ["m2", "m²"],
   ["m3", "m³"],
-  ["mg"],
-  ["g"],
-  ["kg"],
-  ["oz"],
-  ["lb"],
-  ["ml"],
-  ["l"],
-  ["gal"],
+  named("milligram", "mg"),
+  named("gram", "g"),
+  named("kilogram", "kg kgs"),
+  named("ounce", "oz"),
+  named("pound", "lb lbs"),
+  named("millilitre", "ml"),
+  named("litre", "l"),
+  named("gallon", "gal"),
 ]
+
+fn expect_sum_if(is_same_unit: Bool, one: Str, other: Str) {
+  report = "WIRE 2 {one}\nWIRE 50 {other}"
+  if is_same_unit {
+    expect read_report(report, none).totals()[0].amount.text == "52"
+  } else {
+    expect read_report(report, none) fails Problem { kind: :conflict, lines: [1, 2], .. }
+  }
+}
+
+test "any two spellings are added just when they're of the same unit" {
+  (one, other) = (each(units), each(units))
+  for first in one {
+    for second in other { expect_sum_if(one == other, first, second) }
+  }
+}
+
+test "only a listed word at the start of a description is a unit" {
+  listed = units.flat_map(spellings => spellings)
+  word = each(listed)
+  for description in ["{word}s", "{word}es", "{word}-rule", "x{word}", "Red {word}"] {
+    if listed.has(description) { continue }
+
+    // If it were any unit, it would differ from one of these.
+    expect_sum_if(true, description, "m")
+    expect_sum_if(true, description, "kg")
+  }
+}
 
 table Brackets | open: Str | close: Str {
   bare         | ""        | ""
@@ -56,12 +99,7 @@ test "however units are worded, quantities are added just when their units are t
 ) {
   one = units[at % units.size]
   for other in units {
-    report = "WIRE 2 {first.of_unit(one)}\nWIRE 50 {second.of_unit(other)}"
-    if one == other {
-      expect read_report(report, none).totals()[0].amount.text == "52"
-    } else {
-      expect read_report(report, none) fails Problem { kind: :conflict, lines: [1, 2], .. }
-    }
+    expect_sum_if(one == other, first.of_unit(one), second.of_unit(other))
   }
 }
 
