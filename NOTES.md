@@ -4,13 +4,6 @@
 - **Should a second number count if it couldn't be a quantity as it's written?** Your rule is about
   a word that could be a quantity, and lets `BOLT 4 12mm` through. So `WIRE 1 500m`, `WIRE 1 500,5`,
   `SPOKE 1 500, black` and `TAPE 1 ½` are each 1 and a description, with no warning.
-- **Should units have a column of their own, or a longer list?** `WIRE 2 metres` and `WIRE 50 cm`
-  add up to 52 cm with no warning. So it goes for `inch`, `lbs` and `km`, and for a unit at the end
-  of a description. But each word that's added can be mistaken: `SCREW 4 M3 x 10` and `SCREW 2 pcs`
-  are refused today, as cubic metres and pieces.
-- **Do numbered reports have footers such as `1 of 2`, or a date?** Your rule skips only Page and
-  Sheet lines. So `1 January 2027` is 2027 of a part called January, and multiplies the deeper lines
-  that follow it. Skipping more forms would lose any real part that looked like one.
 
 ## Rules that must always hold
 1. However a list is rewritten, I need exactly as much of every basic part as before. Nothing is
@@ -26,6 +19,8 @@
 8. Wherever the pages break, I get the same assemblies and totals, or the same problem about the
    same rows.
 9. A line with a number after its quantity is only read if wide gaps set the quantity apart.
+10. Quantities in two different listed units are never added together.
+11. Every report that the library writes reads back, with exactly as much of every basic part.
 
 ## Other rules
 - One report has one convention. A report that fits neither convention throughout is refused.
@@ -47,9 +42,7 @@
   may have the level or the part later, such as `Part Qty Level` or `Item Qty Part`, is refused.
 - A page line's N and M are whole words, so `Page 2.5`, `Page 2,` and `Sheet 2 of 3mm` aren't page
   lines.
-- Units are never converted. A part whose descriptions begin with two different units is refused,
-  but only the abbreviations in core/units.stet are recognized. One may be in brackets, or have a
-  comma, a colon, a semicolon or a full stop after it.
+- A quantity with no unit is added to those of the same part that have one.
 - A level may not jump by more than one, or be lower than the first part's. Indenting by spaces
   alone is refused, and so are levels such as `1.2` or `002`. An unindented part number like those
   needs quotes if its description begins with a number, as in `"1.2"  4  12 mm bolt`.

@@ -76,7 +76,7 @@ A report is UTF-8 text. Each line has these, in this order, with spaces or tabs 
 | Level | Dots (`..SPOKE`, `. . SPOKE`) or a number (`2 SPOKE`, `..2 SPOKE`). A report keeps to dots or to numbers, and its first part is at the top level. |
 | Part number | One word that begins with a letter or a digit. Put any other in double quotes, and double a quote inside them. Where levels are dots, quote one that's just one or two digits too. |
 | Quantity | One word: `12`, `0.25` or `1/3`. There are no signs or thousands separators, and one and a half is `1.5` or `3/2`. |
-| Description | Optional. A unit, such as `m` or `kg`, goes at its start. |
+| Description | Optional. A unit, from the list below, goes at its start. |
 | `see above` | Optional, in place of an assembly's contents. It may be in brackets, or on the next line. |
 
 If the word after the quantity could be a quantity too, as in `SPOKE 1 500`, `TAPE 1 1/2` or
@@ -99,6 +99,25 @@ numbers, as in `.Page 40` or `"Page" 2`, and `write` adds the quotes where they'
 No other header or footer is recognized. **In a dotted report, any other unindented word followed
 by a number, such as `Rev 3`, is a top-level part,** and the dotted lines below it go inside it. In a
 numbered report, a footer such as `1 of 2` or `1 January 2027` is read as a part at level 1.
+
+### Units
+Spellings of one unit add up. Units are never converted, so a part that's given in two different
+ones is refused as a conflict.
+
+| | Units, each with its other spellings |
+|-|-|
+| Count | `ea` (`each`, `pc`, `pcs`, piece) |
+| Length | `mm` (millimetre), `cm` (centimetre), `m` (metre), `km` (kilometre), `in` (inch), `ft` (foot), `yd` (`yds`, yard) |
+| Area | `m2` (`m²`) |
+| Volume | `m3` (`m³`), `ml` (millilitre), `l` (litre), `gal` (gallon) |
+| Weight | `mg` (milligram), `g` (gram), `kg` (`kgs`, kilogram), `oz` (ounce), `lb` (`lbs`, pound) |
+
+A name may be singular or plural, and one that ends in -re may end in -er. Letter case doesn't
+matter. A unit may be in brackets, or have a comma, a colon, a semicolon or a full stop after it.
+
+**Only a listed word at the start of a description is a unit.** So `2 tonnes` and `2 Steel, kg` have
+none, and are added to any other quantity of their part. A description such as `M3 x 10` or
+`Foot, rubber` is taken to begin with one, and putting `pcs` first avoids that.
 
 ## What's proved
 These hold for every call that returns. They start from the report's *rows*, which are its lines once
@@ -151,8 +170,10 @@ all that cover:
   could be asked a needless question or told of a false conflict.
 - That page lines and form feeds change neither the answer nor the rows that a problem names, and
   that a part called Page or Sheet survives rewriting.
-- That punctuation hides neither a unit nor "see above" (tests/wording.tests), and that headings in
-  another order and levels such as `1.2` are refused, and not misread (tests/layout.tests).
+- That each listed spelling is taken for its own unit, and that punctuation hides neither a unit nor
+  "see above" (tests/wording.tests).
+- That headings in another order and levels such as `1.2` are refused, and not misread
+  (tests/layout.tests).
 - That a number after a quantity is refused unless wide gaps set the quantity apart
   (tests/gaps.tests).
 - The order of parts and components, each part's description and `line`, the lines of the other

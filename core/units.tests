@@ -1,5 +1,5 @@
 test "each unit is recognized, and is taken for no other" {
-  unit = each("ea mm cm m in ft yd m2 m3 mg g kg oz lb ml l gal".words().list())
+  unit = each("ea mm cm m km in ft yd m2 m3 mg g kg oz lb ml l gal".words().list())
   expect unit_of(each("{unit}", "{unit.upper_ascii()}. Red")) == "{unit}"
 }
 
