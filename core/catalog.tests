@@ -56,3 +56,9 @@ test "a part keeps its first description, unless a later one gives its unit" {
   expect catalog_of("W 1\nW 1 Front\nW 1 Rear").parts[0].description == "Front"
   expect catalog_of("W 1 Wire\nW 1 m Red\nW 1 m Blue").parts[0].description == "m Red"
 }
+
+test "a square metre isn't a metre when \"see above\" touches it" {
+  expect refusal("FOIL 2 m\nFOIL 50 m²(see above)")
+    == "conflict: lines 1, 2: FOIL is measured both in m and in m2"
+  expect refusal("FOIL 2 m²\nFOIL 50 m²(see above)") == "accepted"
+}
