@@ -135,6 +135,14 @@ test "however it's set off, \"see above\" stands for an assembly's contents" (
   expect read_report("W 2 {reference}", none) fails Problem { kind: :undefined, .. }
 }
 
+test "a unit stays the same when \"see above\" follows it" (mark: Mark, brackets: Brackets) {
+  one = each(units)
+  for spelling in one {
+    description = "{brackets.open}{spelling}{brackets.close}{mark.written}see above"
+    for other in units { expect_sum_if(one == other, other[0], description) }
+  }
+}
+
 // Such a line has no quantity. Taking it for the "see above" of the row before would lose its part.
 test "a part number and \"see above\" alone are refused" (before: Marks, after: Marks) {
   report = "W 1\n.X 2\nW 2\n.K{spelled(before)}see above{spelled(after)}"
