@@ -73,10 +73,13 @@ fn skip_marks(text: Str) -> Str {
   unicode.split_prefix_where(text, char => not is_letter_or_digit(char)).1
 }
 
-// Drops the bracket or other marks that "see above" opens with.
+// Drops the bracket or other marks that "see above" opens with, but not the end of m² or m³.
 fn without_last_marks(text: Str) -> Str {
   unicode
-    .split_suffix_where(text, char => char != ' ' and not is_letter_or_digit(char)).0
+    .split_suffix_where(
+      text,
+      char => char is not ' ' | '²' | '³' and not is_letter_or_digit(char),
+    ).0
     .trim_end()
 }
 
