@@ -181,4 +181,5 @@ all that cover:
 - That 0 of an assembly on a line other than its definition is always refused, and that `write` only
   refuses a report that's too long.
 - That damaged, long, deep and repetitive reports end in an answer or a problem.
+- That reading, `totals` and `write` keep to `max_memory`, and that a list still works afterward.
 - The C++ interface and the caller, which test/hosts.sh builds and runs.

@@ -134,6 +134,37 @@ static void running_out_of_memory_loses_nothing() {
   EXPECT(list.parts().size() == 800);
 }
 
+// An abbreviated report in which each A holds two of the next, one of them inside a B.
+static std::string doubling_report(int doublings) {
+  std::string report;
+  auto add = [&report](int level, char letter, int n, const char *remark) {
+    report += std::string(level, '.') + letter + std::to_string(n) + " 1" + remark + "\n";
+  };
+  for (int n = 0; n <= doublings; n++) add(n, 'A', n, "");
+  for (int n = doublings; n >= 1; n--) {
+    add(n, 'B', n, "");
+    add(n + 1, 'A', n, " see above");
+  }
+  return report;
+}
+
+static void writing_keeps_to_max_memory() {
+  const parts::WriteOptions expanded{parts::Form::expanded, Convention::per_parent,
+                                     parts::LevelStyle::numbers};
+
+  // This report is longer than the lower limit, however little else it takes to write it.
+  std::string wordy = "A10 1 " + std::string(1024, 'x') + "\n" + doubling_report(10);
+  EXPECT(PartsList(wordy, std::nullopt, 64 << 20).write(expanded).size() > 1 << 20);
+  PartsList tight(wordy, std::nullopt, 1 << 20);
+  thrown_by<std::bad_alloc>([&] { tight.write(expanded); });
+
+  // These 61 lines expand to less than max_bytes, but with no limit that takes over 2 GB.
+  PartsList list(doubling_report(20), std::nullopt, 16 << 20);
+  EXPECT(listed(list.totals()) == "1048576 A20;");
+  thrown_by<std::bad_alloc>([&] { list.write(expanded); });
+  EXPECT(listed(PartsList(list.write()).totals()) == "1048576 A20;");
+}
+
 static void threads_share_a_list() {
   const PartsList list(cart);
   std::vector<std::thread> threads;
@@ -155,5 +186,6 @@ int main() {
   writes_the_list_back();
   a_list_outlives_its_report_and_its_copies();
   running_out_of_memory_loses_nothing();
+  writing_keeps_to_max_memory();
   threads_share_a_list();
 }
