@@ -139,7 +139,7 @@ fn choose_description(rows: [Row], positions: [Size]) -> Text fails Problem {
 
     match (unit_of(rows[chosen].entry.description), unit_of(row.entry.description)) {
       (some(first), some(unit)) => if first != unit {
-        explanation = "{row.entry.number} is measured both in {first} and in {unit}"
+        explanation = "{row.entry.number} is measured both in {first.symbol} and in {unit.symbol}"
         fail Problem(:conflict, [rows[chosen].line, row.line], explanation)
       }
       (none, some(_)) => chosen = at

@@ -3,29 +3,45 @@
 // A hyphen or a full stop inside a word isn't among these, as `L-bracket` and `M2.5` aren't units.
 const separators = ascii_set(` ,;:()[]{}<>`)
 
-// Returns the unit that a description begins with, in one spelling for each unit.
-pub fn unit_of(description: Str) -> Text? {
+pub table Unit | symbol: Str | other_spellings: Str {
+  piece        | "ea"        | "each pc pcs piece pieces"
+  millimetre   | "mm"        | "millimetre millimetres millimeter millimeters"
+  centimetre   | "cm"        | "centimetre centimetres centimeter centimeters"
+  metre        | "m"         | "metre metres meter meters"
+  kilometre    | "km"        | "kilometre kilometres kilometer kilometers"
+  inch         | "in"        | "inch inches"
+  foot         | "ft"        | "foot feet"
+  yard         | "yd"        | "yds yard yards"
+  square_metre | "m2"        | "m²"
+  cubic_metre  | "m3"        | "m³"
+  milligram    | "mg"        | "milligram milligrams"
+  gram         | "g"         | "gram grams"
+  kilogram     | "kg"        | "kgs kilogram kilograms"
+  ounce        | "oz"        | "ounce ounces"
+  pound        | "lb"        | "lbs pound pounds"
+  millilitre   | "ml"        | "millilitre millilitres milliliter milliliters"
+  litre        | "l"         | "litre litres liter liters"
+  gallon       | "gal"       | "gallon gallons"
+}
+
+// Nearly every row is looked up, and comparing it with each spelling in turn would be slow.
+const units_by_spelling: Map<Text, Unit> = index_spellings()
+
+fn index_spellings() -> Map<Text, Unit> {
+  var units = Map<Text, Unit>()
+  for unit in Unit.all {
+    units[unit.symbol] = unit
+    for word in unit.other_spellings.words() { units[word] = unit }
+  }
+
+  units
+}
+
+// Returns the unit that a description begins with.
+pub fn unit_of(description: Str) -> Unit? {
+  if description.is_empty() { return none }
+
   text = description.trim_start_chars(separators)
   word = text[..text.find_in(separators) else text.size].trim_suffix(".").lower_ascii()
-  match word {
-    "ea" | "each" | "pc" | "pcs" | "piece" | "pieces" => "ea"
-    "mm" | "millimetre" | "millimetres" | "millimeter" | "millimeters" => "mm"
-    "cm" | "centimetre" | "centimetres" | "centimeter" | "centimeters" => "cm"
-    "m" | "metre" | "metres" | "meter" | "meters" => "m"
-    "km" | "kilometre" | "kilometres" | "kilometer" | "kilometers" => "km"
-    "in" | "inch" | "inches" => "in"
-    "ft" | "foot" | "feet" => "ft"
-    "yd" | "yds" | "yard" | "yards" => "yd"
-    "m2" | "m²" => "m2"
-    "m3" | "m³" => "m3"
-    "mg" | "milligram" | "milligrams" => "mg"
-    "g" | "gram" | "grams" => "g"
-    "kg" | "kgs" | "kilogram" | "kilograms" => "kg"
-    "oz" | "ounce" | "ounces" => "oz"
-    "lb" | "lbs" | "pound" | "pounds" => "lb"
-    "ml" | "millilitre" | "millilitres" | "milliliter" | "milliliters" => "ml"
-    "l" | "litre" | "litres" | "liter" | "liters" => "l"
-    "gal" | "gallon" | "gallons" => "gal"
-    else => none
-  }
+  units_by_spelling.get(word)
 }
