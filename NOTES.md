@@ -42,7 +42,6 @@
   may have the level or the part later, such as `Part Qty Level` or `Item Qty Part`, is refused.
 - A page line's N and M are whole words, so `Page 2.5`, `Page 2,` and `Sheet 2 of 3mm` aren't page
   lines.
-- A quantity with no unit is added to those of the same part that have one.
 - A level may not jump by more than one, or be lower than the first part's. Indenting by spaces
   alone is refused, and so are levels such as `1.2` or `002`. An unindented part number like those
   needs quotes if its description begins with a number, as in `"1.2"  4  12 mm bolt`.
