@@ -1,9 +1,11 @@
 # Notes
 
 ## Open questions
-- **Should a second number count if it couldn't be a quantity as it's written?** Your rule is about
-  a word that could be a quantity, and lets `BOLT 4 12mm` through. So `WIRE 1 500m`, `WIRE 1 500,5`,
-  `SPOKE 1 500, black` and `TAPE 1 ½` are each 1 and a description, with no warning.
+- **Should `Unit` in a plain heading be refused as `UOM` is?** You named only `UOM`, and `Unit` also
+  begins `Unit Price`. So under `Part Qty Description Unit`, a plain report's units are still missed.
+- **Should a rewritten report keep a unit such as `BOX` as a unit?** It's written at the start of the
+  description, where a plain report only knows the listed units. The totals read back the same, but a
+  line in `ROLL` that someone adds to that report later is added to the boxes.
 
 ## Rules that must always hold
 1. However a list is rewritten, I need exactly as much of every basic part as before. Nothing is
@@ -18,9 +20,14 @@
 7. A damaged, deep or very repetitive report gives me an answer or an error, and not a crash.
 8. Wherever the pages break, I get the same assemblies and totals, or the same problem about the
    same rows.
-9. A line with a number after its quantity is only read if wide gaps set the quantity apart.
-10. Quantities in two different listed units are never added together.
+9. In a plain report, a line with a number after its quantity is only read if wide gaps set the
+   quantity apart.
+10. Quantities in two different units are never added together. A unit is a listed one, or any
+    other text in a table's unit cell.
 11. Every report that the library writes reads back, with exactly as much of every basic part.
+12. A table that's accepted gives the same assemblies and totals as a plain report of the same rows,
+    whatever its separator, column order or ignored columns.
+13. Whatever is read from a table can be rewritten.
 
 ## Other rules
 - One report has one convention. A report that fits neither convention throughout is refused.
@@ -36,21 +43,42 @@
   no definition, or if the line has contents too. Any punctuation may touch its two words, and text
   after them is dropped.
 - A basic part may have a quantity of 0. An assembly may not.
-- A part keeps one description, which is the first that begins with a unit, or else the first.
+- A part keeps one description, which is that of its first row with a unit, or else the first.
   Comments, headings and page lines aren't written back.
-- A heading has to name the level if there is one, then the part, and then the quantity. One that
-  may have the level or the part later, such as `Part Qty Level` or `Item Qty Part`, is refused.
+- A plain heading has to name the level if there is one, then the part, and then the quantity. One
+  that may have the level or the part later, such as `Part Qty Level` or `Item Qty Part`, is refused.
+  One with the word `UOM` anywhere but straight after the quantity is a bad line.
 - A page line's N and M are whole words, so `Page 2.5`, `Page 2,` and `Sheet 2 of 3mm` aren't page
   lines.
-- A level may not jump by more than one, or be lower than the first part's. Indenting by spaces
-  alone is refused, and so are levels such as `1.2` or `002`. An unindented part number like those
-  needs quotes if its description begins with a number, as in `"1.2"  4  12 mm bolt`.
+- A level may not jump by more than one, or be lower than the first part's.
+- In a plain report, indenting by spaces alone is refused, and so are levels such as `1.2` or `002`.
+  An unindented part number like those needs quotes if its description begins with a number, as in
+  `"1.2"  4  12 mm bolt`.
 - A second number still counts if "see above" touches it, as in `WHEEL 1 500(see above)`. A line
   that has another problem too, such as its level, is refused for that one.
 - A form feed ends a row as a line end does, but doesn't count in line numbers.
-- A vertical tab, U+0085, U+2028 or U+2029 with text on both sides is refused, since it might end a
-  row or only wrap a description.
+- In a plain report, a vertical tab, U+0085, U+2028 or U+2029 with text on both sides is refused,
+  since it might end a row or only wrap a description.
 - Only one problem is reported at a time. A cycle is reported ahead of a conflict in quantities.
 - For each link of a cycle, the lines named are those of the first place that puts the one part
   inside the other.
 - A repeated assembly is compared with its first listing, so a conflict names that one.
+
+### Tables
+- Spaces round a cell's text are dropped inside its quotes too. A tab or a no-break space in a part
+  number is read as a space, as it is in a plain report.
+- A vertical tab, U+0085, U+2028 or U+2029 never ends a row. Inside a part number it counts as a line
+  end, and elsewhere as a space.
+- A title may be badly quoted, and never hides the heading. A heading that's badly quoted is refused.
+- Titles that state both conventions are a bad line. Stating the same one twice is allowed.
+- A column's name may be wrapped or have wider spaces. A copy of the heading may differ in those
+  ways, in letter case and in last full stops.
+- A column that has a name of the caller's has only the purpose that the caller gave it, so `Item`
+  can be the part. A level column is used ahead of an outline, even one that the caller named.
+- Levels and outline numbers have no signs, and may have any leading zeros. A level's dots, if it has
+  any, have to match its number. Outline numbers may repeat, skip or be out of order.
+- A row with both a bad level and a bad part or quantity is refused as a bad line.
+- A unit cell is a listed unit if it has just that spelling, with any brackets or punctuation that a
+  description allows. So `pcs.` is pieces, and `m roll` is a unit of its own.
+- "see above" doesn't count in a unit cell. A description that has those words because of its unit
+  cell is written back only as far as them, so that it isn't taken for a reference.
