@@ -77,7 +77,7 @@ type Reader {
 fn Reader.add_line(edit self, written: Str, line: Int) fails Problem {
   text = with_plain_spaces(written)
   content = text.trim()
-  if is_decoration(content) { return }
+  if is_decoration(content) or is_heading(content, line) { return }
 
   // A later declaration might be meant for only some of the rows, so it's left to be refused.
   if @rows.is_empty() and @declaration is none and parse_declaration(content) is some(convention) {
@@ -134,13 +134,12 @@ fn Reader.mark_see_above(edit self, level: Size?, line: Int) fails Problem {
 
 const rule_marks = ascii_set("-= ")
 
-// Blank lines, comments, rules, column headings and page lines. A comment needs its space, so that
-// a part such as #10-SCREW is never skipped.
+// Blank lines, comments, rules and page lines. A comment needs its space, so that a part such as
+// #10-SCREW is never skipped.
 fn is_decoration(text: Str) -> Bool {
   text.trim_chars(rule_marks).is_empty()
     or text == "#"
     or text.starts_with("# ")
-    or is_heading(text)
     or is_page_line(text)
 }
 

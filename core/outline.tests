@@ -78,6 +78,26 @@ test "a heading may go on to name other columns" {
   expect nesting("{heading}\n0 A 1\n1 B 2") == "A, B in A"
 }
 
+test "a heading may have UOM straight after the quantity, and nowhere else" {
+  sound = each("Level Part Qty UOM Description", "Part No. Quantity uom.")
+  expect nesting("{sound}\n0 A 1\n{sound}\n1 B 2") == "A, B in A"
+
+  heading = each(
+    "Level\tPart\tQty\tDescription\tUOM",
+    "Part No. Qty Description uom. Cost",
+    "Level Part Qty UOM Description UOM",
+    "Level Part Qty Stock Qty UOM",
+    "Level Part UOM Qty",
+    "UOM Level Part Qty",
+  )
+  expect nesting("{heading}\n0 A 1").starts_with("bad_line: line 1: put UOM straight after")
+  expect nesting("0 A 1\n{heading}\n1 B 2").starts_with("bad_line: line 2: put UOM straight after")
+}
+
+test "UOM is an ordinary word on a line that isn't a heading" {
+  expect nesting("UOM 1\nPart 2 Qty per UOM\n# Part Qty Description UOM") == "UOM, Part"
+}
+
 test "a report with no parts is refused" {
   expect nesting(each("", "\n\n", "# Nothing yet")) == "empty: the report lists no parts"
 }
