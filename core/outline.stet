@@ -34,7 +34,7 @@ pub fn Outline.parse(report: [u8]) -> Outline fails Problem {
 }
 
 // A line may end with LF, CR LF or CR.
-fn split_lines(report: [u8]) -> List<[u8]> {
+pub fn split_lines(report: [u8]) -> List<[u8]> {
   var lines = List<[u8]>()
   for piece in (report.strip_prefix("\u{feff}") else report).split('\n') {
     for line in (piece.strip_suffix("\r") else piece).split('\r') { lines.push(line) }

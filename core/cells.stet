@@ -1,0 +1,94 @@
+// Splits a table's text into rows of cells. Stet's csv package wouldn't end a row at a form feed,
+// or at every CR.
+
+import unicode
+import ./outline { split_lines }
+
+pub table Separator | mark: Ascii {
+  tab               | '\t'
+  comma             | ','
+  semicolon         | ';'
+}
+
+// The text between two line ends or form feeds. A form feed doesn't count in `number`.
+pub data Line { number: Int, bytes: [u8] }
+
+pub fn lines_of(report: [u8]) -> List<Line> {
+  var lines = List<Line>()
+  for index, line in split_lines(report) {
+    for bytes in line.split('\u{c}') { lines.push(Line { number: index + 1, bytes }) }
+  }
+
+  lines
+}
+
+pub table Fault    | explanation: Str {
+  not_utf8         | "the text isn't UTF-8"
+  unclosed_quote   | "a quoted cell has no closing quote"
+  text_after_quote | "a quoted cell has text after its closing quote"
+}
+
+// A row's cells, without their quotes or the spaces round them. It begins on line number `line`,
+// and takes up `height` Lines. If it has a fault, `cells` and `height` end there.
+pub data Record { line: Int, cells: List<Text> = [], height: Size = 1, fault: Fault? = none }
+
+// Reads the row that these lines begin with.
+pub fn Record.new(lines: [Line], separator: Separator) -> Record {
+  require not lines.is_empty()
+
+  var record = Record { line: lines[0].number }
+  record.add_cells(lines, separator) catch fault { record.fault = fault }
+  record
+}
+
+fn Record.add_cells(edit self, lines: [Line], separator: Separator) fails Fault {
+  var rest = text_of(lines[0])
+  loop {
+    (written, after) = rest.cut(separator.mark)
+    cell = unicode.trim(written)
+    if not cell.starts_with(`"`) {
+      @cells.push(cell)
+      rest = after else return
+      continue
+    }
+
+    (padding, next) = @add_quoted(rest[written.find_or_end('"') + 1..], lines).cut(separator.mark)
+    if not unicode.trim(padding).is_empty() { fail :text_after_quote }
+    rest = next else return
+  }
+}
+
+// `start` follows a cell's opening quote. Returns what follows its closing one.
+fn Record.add_quoted(edit self, start: Str, lines: [Line]) -> Str fails Fault {
+  var cell = "", rest = start
+  loop {
+    (piece, after) = rest.cut('"')
+    cell.add(piece)
+    if after is some(text) {
+      rest = text.strip_prefix(`"`) else {
+        @cells.push(unicode.trim_where(cell, char => char.is_space() and char != '\n'))
+        return text
+      }
+
+      cell.push('"')
+    } else {
+      rest = text_of(lines.get(@height) else fail :unclosed_quote)
+      @height += 1
+      cell.push('\n')
+    }
+  }
+}
+
+fn text_of(line: Line) -> Str fails Fault { line.bytes.utf8() else fail :not_utf8 }
+
+pub fn Record.is_empty(self) -> Bool { @fault is none and not @cells.any(cell => is_filled(cell)) }
+
+// Returns the words of the row's only filled cell.
+pub fn Record.only_text(self) -> Text? {
+  if @fault is not none or @cells.count(cell => is_filled(cell)) != 1 { return none }
+  single_spaced(try @cells.first_where(cell => is_filled(cell)))
+}
+
+fn is_filled(cell: Str) -> Bool { not unicode.trim(cell).is_empty() }
+
+pub fn single_spaced(cell: Str) -> Text { unicode.words(cell).join(" ") }
