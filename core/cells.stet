@@ -3,6 +3,7 @@
 
 import unicode
 import ./outline { split_lines }
+import ./problem { Problem }
 
 pub table Separator | mark: Ascii {
   tab               | '\t'
@@ -27,6 +28,8 @@ pub table Fault    | explanation: Str {
   unclosed_quote   | "a quoted cell has no closing quote"
   text_after_quote | "a quoted cell has text after its closing quote"
 }
+
+pub fn Fault.problem(self, line: Int) -> Problem { Problem(:bad_line, [line], @explanation) }
 
 // A row's cells, without their quotes or the spaces round them. It begins on line number `line`,
 // and takes up `height` Lines. If it has a fault, `cells` and `height` end there.
@@ -92,3 +95,17 @@ pub fn Record.only_text(self) -> Text? {
 fn is_filled(cell: Str) -> Bool { not unicode.trim(cell).is_empty() }
 
 pub fn single_spaced(cell: Str) -> Text { unicode.words(cell).join(" ") }
+
+// Tries rows that may overlap, from the top down. Stray quotes can make each of them run to the end
+// of the table, so one that begins inside an earlier one keeps to its own line.
+pub type Scanner { pub readonly separator: Separator, last_read: Int = 0 }
+
+pub fn Scanner.new(separator: Separator) -> Scanner { Scanner { separator } }
+
+pub fn Scanner.record_at(edit self, lines: [Line], start: Size) -> Record {
+  if start < @last_read { return Record(lines[start..start + 1], @separator) }
+
+  record = Record(lines[start..], @separator)
+  @last_read = start + record.height - 1
+  record
+}

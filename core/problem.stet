@@ -21,6 +21,8 @@ pub type ProblemKind =
   | wrong_convention
   // The report to write would be longer than the caller allowed.
   | too_large
+  // No line of a table names the columns that it needs.
+  | no_heading
 
 // `lines` are the report's lines that are involved, counted from 1 and in ascending order.
 // `message` is for a planner to read.

@@ -56,6 +56,7 @@ enum class ProblemKind : std::uint8_t {
   must_choose = parts_ProblemKind_must_choose,
   wrong_convention = parts_ProblemKind_wrong_convention,
   too_large = parts_ProblemKind_too_large,
+  no_heading = parts_ProblemKind_no_heading,
 };
 
 // Why a report couldn't be read or written. what() is for a planner to read.

@@ -1,0 +1,163 @@
+// Finds a table's heading, and which of its columns is which.
+
+import unicode
+import ./cells { Fault, Line, Record, Scanner, Separator, single_spaced }
+import ./problem { Problem }
+
+// A supplier's own names for columns. Each replaces the usual ones, and has to be in the heading.
+pub data ColumnNames {
+  level: Text? = none,
+  outline: Text? = none,
+  part: Text? = none,
+  quantity: Text? = none,
+  description: Text? = none,
+  unit: Text? = none,
+}
+
+table Purpose | usual_names: Str {
+  level       | "Level, Lvl"
+  outline     | "Item, Item No."
+  part        | "Part, Part No., Part Number, Component"
+  quantity    | "Qty, Quantity"
+  description | "Description"
+  unit        | "Unit, UOM"
+}
+
+fn ColumnNames.given(self, purpose: Purpose) -> Text? {
+  match purpose {
+    :level => @level
+    :outline => @outline
+    :part => @part
+    :quantity => @quantity
+    :description => @description
+    :unit => @unit
+  }
+}
+
+// Positions in a row. If `is_outline`, the level's column has numbers such as `2.1`.
+pub data Columns {
+  level: Size,
+  is_outline: Bool,
+  part: Size,
+  quantity: Size,
+  description: Size?,
+  unit: Size?,
+}
+
+// It takes up the table's lines from `start` to just before `end`. `keys` has one for each cell.
+pub data Heading {
+  start: Size,
+  end: Size,
+  separator: Separator,
+  keys: List<Text>,
+  columns: Columns,
+}
+
+pub fn Heading.find(lines: [Line], names: ColumnNames) -> Heading fails Problem {
+  purposes = purposes_by_key(names)
+  var scanners = Separator.all.map(separator => Scanner(separator))
+
+  // Every line is tried, so that a stray quote in a title can't hide the heading.
+  for start, line in lines {
+    if line.bytes.utf8() is none { fail Fault.not_utf8.problem(line.number) }
+    for edit scanner in scanners {
+      record = scanner.record_at(lines, start)
+      keys = record.cells.map(cell => key_of(cell))
+      found = group_columns(keys, purposes)
+      if Purpose.all.any(purpose => names.given(purpose) is not none and not found.has(purpose)) {
+        continue
+      }
+
+      columns = choose_columns(found, record) else continue
+      if record.fault is some(fault) { fail fault.problem(record.line) }
+      return Heading {
+        start,
+        end: start + record.height,
+        separator: scanner.separator,
+        keys,
+        columns,
+      }
+    }
+  }
+
+  fail no_heading(names)
+}
+
+pub fn Heading.is_copied_by(self, record: Record) -> Bool {
+  record.fault is none
+    and record.cells.size == @keys.size
+    and every at, cell in record.cells { key_of(cell) == @keys[at] }
+}
+
+// Two cells have the same key if they're the same name.
+fn key_of(name: Str) -> Text { unicode.fold_full(single_spaced(name).trim_suffix(".")) }
+
+// A name that the caller gives loses its usual purpose, so that `Item` can be the part's column.
+fn purposes_by_key(names: ColumnNames) -> Map<Text, List<Purpose>> {
+  var purposes = Map<Text, List<Purpose>>()
+  for purpose in Purpose.all {
+    if names.given(purpose) is some(name) { purposes.get_or_insert(key_of(name), []).push(purpose) }
+  }
+
+  for purpose in Purpose.all.filter(each_purpose => names.given(each_purpose) is none) {
+    for name in purpose.usual_names.split(',') {
+      _ = purposes.get_or_insert(key_of(name), [purpose])
+    }
+  }
+
+  purposes
+}
+
+type ColumnGroups = Map<Purpose, List<Size>>
+
+fn group_columns(keys: [Text], purposes: Map<Text, List<Purpose>>) -> ColumnGroups {
+  var found = Map<Purpose, List<Size>>()
+  for column, key in keys {
+    named = purposes.get(key) else continue
+    for purpose in named { found.get_or_insert(purpose, []).push(column) }
+  }
+
+  found
+}
+
+// Returns none if the row lacks a column that every table needs.
+fn choose_columns(found: ColumnGroups, row: Record) -> Columns? fails Problem {
+  nesting = if found.has(:level) { Purpose.level } else { Purpose.outline }
+  if not [nesting, :part, :quantity].all(purpose => found.has(purpose)) { return none }
+
+  for purpose in [nesting, :part, :quantity, :description, :unit] {
+    if found.get(purpose) is some([one, other, ..]) {
+      explanation =
+        "{row.cells[one]} and {row.cells[other]} could each be the {purpose.name} column"
+      fail Problem(:bad_line, [row.line], explanation)
+    }
+  }
+
+  Columns {
+    level: found[nesting][0],
+    is_outline: nesting is :outline,
+    part: found[:part][0],
+    quantity: found[:quantity][0],
+    description: found.get(:description).map(columns => columns[0]),
+    unit: found.get(:unit).map(columns => columns[0]),
+  }
+}
+
+fn no_heading(names: ColumnNames) -> Problem {
+  var wanted = List<Text>()
+  if names.level is none and names.outline is none {
+    wanted.push(
+      "the level ({Purpose.level.usual_names}) or outline ({Purpose.outline.usual_names})"
+    )
+  }
+
+  for purpose in Purpose.all {
+    if names.given(purpose) is some(name) {
+      wanted.push("the {purpose.name} ({name})")
+    } else if purpose is :part | :quantity {
+      wanted.push("the {purpose.name} ({purpose.usual_names})")
+    }
+  }
+
+  Problem(:no_heading, [], "the table has no heading with columns for {wanted.join(" and ")}")
+}
