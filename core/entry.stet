@@ -16,9 +16,14 @@ pub fn Entry.parse(text: Str, line: Int) -> Entry fails Problem {
     else fail Problem(:bad_line, [line], "expected a quantity after {number}, but found {written}")
 
   remarks = words[1..].join(" ")
-  see_above = find_see_above(remarks)
-  description = if see_above is some(at) { without_last_marks(remarks[..at]) } else { remarks[..] }
-  Entry { number, quantity, description, says_see_above: see_above is not none }
+  (description, says_see_above) = cut_see_above(remarks)
+  Entry { number, quantity, description, says_see_above }
+}
+
+// Returns the text before any "see above", and whether there is one.
+pub fn cut_see_above(text: Str) -> (Str, Bool) {
+  at = find_see_above(text) else return (text, false)
+  (without_last_marks(text[..at]), true)
 }
 
 // Returns the word after the quantity, if that could be a quantity too.

@@ -28,9 +28,38 @@ pub fn Outline.parse(report: [u8]) -> Outline fails Problem {
     }
   }
 
-  if reader.rows.is_empty() { fail Problem(:empty, [], "the report lists no parts") }
-  for at, parent in parents_of(reader.levels) { reader.rows[at].parent = parent }
-  Outline { declaration: reader.declaration, rows: take reader.rows }
+  (take reader.draft).finish(reader.declaration)
+}
+
+// The rows that have been read so far, from a plain report or a table, and the level of each.
+pub type Draft { rows: List<Row> = [], levels: List<Size> = [] }
+
+pub fn Draft.new() -> Draft { Draft {} }
+
+pub fn Draft.check_level(self, level: Size, line: Int) fails Problem {
+  previous = @levels.last() else return
+  if level < @levels[0] {
+    explanation = "level {level} is outside the report's first level, which is {@levels[0]}"
+    fail Problem(:bad_level, [@rows[0].line, line], explanation)
+  }
+
+  if level > previous + 1 {
+    explanation = "the level jumps from {previous} to {level}"
+    fail Problem(:bad_level, [@rows[@rows.size - 1].line, line], explanation)
+  }
+}
+
+pub fn Draft.add(edit self, take entry: Entry, level: Size, line: Int) {
+  @rows.push(Row { line, entry })
+  @levels.push(level)
+}
+
+pub fn Draft.finish(take self, declaration: Declaration?) -> Outline fails Problem {
+  if @rows.is_empty() { fail Problem(:empty, [], "the report lists no parts") }
+
+  var rows = take @rows
+  for at, parent in parents_of(@levels) { rows[at].parent = parent }
+  Outline { declaration, rows }
 }
 
 // A line may end with LF, CR LF or CR.
@@ -55,7 +84,7 @@ fn refuse_other_breaks(text: Str, line: Int) fails Problem {
 }
 
 // Tabs and no-break spaces look like a gap too, so they count as one.
-fn with_plain_spaces(text: Str) -> Text {
+pub fn with_plain_spaces(text: Str) -> Text {
   var plain = ""
   for char in text.chars {
     plain.push_char(if char.is_space() { ' ' } else { char })
@@ -67,12 +96,7 @@ fn with_plain_spaces(text: Str) -> Text {
 // What the first part's line sets for the rest of the report.
 data Layout { style: LevelStyle, margin: Size }
 
-type Reader {
-  declaration: Declaration? = none,
-  layout: Layout? = none,
-  rows: List<Row> = [],
-  levels: List<Size> = [],
-}
+type Reader { declaration: Declaration? = none, layout: Layout? = none, draft: Draft = Draft {} }
 
 fn Reader.add_line(edit self, written: Str, line: Int) fails Problem {
   text = with_plain_spaces(written)
@@ -80,7 +104,9 @@ fn Reader.add_line(edit self, written: Str, line: Int) fails Problem {
   if is_decoration(content) or is_heading(content, line) { return }
 
   // A later declaration might be meant for only some of the rows, so it's left to be refused.
-  if @rows.is_empty() and @declaration is none and parse_declaration(content) is some(convention) {
+  if @draft.rows.is_empty()
+      and @declaration is none
+      and parse_declaration(content) is some(convention) {
     @declaration = Declaration { convention, line }
     return
   }
@@ -99,37 +125,23 @@ fn Reader.add_line(edit self, written: Str, line: Int) fails Problem {
   }
 
   entry = Entry.parse(rest, line)
-  @check_level(level, line)
+  @draft.check_level(level, line)
   if entry.second_number() is some(second) {
     // A tab is as wide as two spaces here, but it's one in a margin or a quoted part number.
     widened = with_plain_spaces(written.replace("\t", "  "))
     refuse_narrow_gaps(split_level(widened.trim(), layout.style, line).1, second, line)
   }
 
-  @rows.push(Row { line, entry })
-  @levels.push(level)
-}
-
-fn Reader.check_level(self, level: Size, line: Int) fails Problem {
-  previous = @levels.last() else return
-  if level < @levels[0] {
-    explanation = "level {level} is outside the report's first level, which is {@levels[0]}"
-    fail Problem(:bad_level, [@rows[0].line, line], explanation)
-  }
-
-  if level > previous + 1 {
-    explanation = "the level jumps from {previous} to {level}"
-    fail Problem(:bad_level, [@rows[@rows.size - 1].line, line], explanation)
-  }
+  @draft.add(entry, level, line)
 }
 
 // Handles a line that says only "see above", in place of an assembly's contents.
 fn Reader.mark_see_above(edit self, level: Size?, line: Int) fails Problem {
-  if not (@levels.last() is some(previous) and (level is none or level == previous + 1)) {
+  if not (@draft.levels.last() is some(previous) and (level is none or level == previous + 1)) {
     fail Problem(:bad_level, [line], `"see above" has to be directly inside an assembly`)
   }
 
-  @rows[@rows.size - 1].entry.says_see_above = true
+  @draft.rows[@draft.rows.size - 1].entry.says_see_above = true
 }
 
 const rule_marks = ascii_set("-= ")
