@@ -4,20 +4,24 @@
 import big { Nat }
 import ./core/catalog { Catalog }
 import ./core/choice { Reading, combine_choices, interpret }
+import ./core/columns
 import ./core/convention as conventions
 import ./core/fidelity { is_true_to, reading_is_true }
 import ./core/level
 import ./core/outline { Outline }
 import ./core/problem as problems
 import ./core/quantity { Quantity }
+import ./core/spreadsheet { parse_table }
 import ./core/structure as structures
 import ./core/writer
 
+pub type ColumnNames = columns.ColumnNames
 pub type Convention = conventions.Convention
 pub type Form = writer.Form
 pub type LevelStyle = level.LevelStyle
 pub type Problem = problems.Problem
 pub type ProblemKind = problems.ProblemKind
+pub type TableOptions = spreadsheet.TableOptions
 pub type WriteOptions = writer.WriteOptions
 
 // In lowest terms, so a whole number has a denominator of 1.
@@ -36,29 +40,55 @@ pub data Part { number: Text, description: Text, line: Int, components: List<Ite
 // A report that has been read. Nothing changes it afterward.
 pub type PartsList { reading: Reading }
 
-// Reads a report in UTF-8. With `chosen` as none, it works out the convention if it can.
+// Reads a plain report in UTF-8. With `chosen` as none, it works out the convention if it can.
 export fn read_report(report: [u8], chosen: Convention?) -> PartsList fails Problem {
   claim if succeeds {
-    Outline.parse(report) returns parsed and every used: Convention {
-      if result.reading.is_by(used) {
-        is_true_to(result.reading.structure, parsed.rows, used)
-          and (chosen is none or chosen == used)
-          and (parsed.declaration is none or parsed.declaration?.convention == used)
-      }
+    Outline.parse(report) returns parsed and result.is_read_from(parsed, chosen)
+  }
+
+  claim if Outline.parse(report) returns parsed {
+    if PartsList(parsed, chosen) fails problem { fails problem } else { succeeds }
+  }
+
+  PartsList(Outline.parse(report), chosen)
+}
+
+// Reads a table in UTF-8, whose cells are separated by tabs, commas or semicolons.
+export fn read_table(report: [u8], options: TableOptions, chosen: Convention?) -> PartsList
+    fails Problem {
+  claim if succeeds {
+    parse_table(report, options) returns parsed and result.is_read_from(parsed, chosen)
+  }
+
+  claim if parse_table(report, options) returns parsed {
+    if PartsList(parsed, chosen) fails problem { fails problem } else { succeeds }
+  }
+
+  PartsList(parse_table(report, options), chosen)
+}
+
+spec fn PartsList.is_read_from(self, outline: Outline, chosen: Convention?) -> Bool {
+  every used: Convention {
+    if @reading.is_by(used) {
+      is_true_to(@reading.structure, outline.rows, used)
+        and (chosen is none or chosen == used)
+        and (outline.declaration is none or outline.declaration?.convention == used)
     }
   }
+}
+
+fn PartsList.new(outline: Outline, chosen: Convention?) -> PartsList fails Problem {
+  claim if succeeds { result.is_read_from(outline, chosen) }
 
   // Each problem reaches the caller, so no guess takes a question's place, and there are no others.
-  claim if Outline.parse(report) returns parsed
-      and combine_choices(parsed.declaration, chosen) returns choice {
-    if Catalog(parsed) returns gathered {
+  claim if combine_choices(outline.declaration, chosen) returns choice {
+    if Catalog(outline) returns gathered {
       if interpret(gathered, choice) fails problem { fails problem } else { succeeds }
     } else {
-      Catalog(parsed) fails problem and fails problem
+      Catalog(outline) fails problem and fails problem
     }
   }
 
-  outline = Outline.parse(report)
   convention = combine_choices(outline.declaration, chosen)
   catalog = Catalog(outline)
   reading = interpret(catalog, convention)

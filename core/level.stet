@@ -1,5 +1,6 @@
 // The dots or the number that a line begins with.
 
+import ./page { is_digits }
 import ./problem { Problem }
 import ./quantity { Quantity }
 
@@ -73,6 +74,15 @@ pub fn split_level(text: Str, style: LevelStyle, line: Int) -> (Size, Str) fails
       (level, rest[word.size..].trim_start())
     }
   }
+}
+
+// Reads a table's cell that's a level number and nothing else.
+pub fn parse_level_cell(cell: Str, line: Int) -> Size fails Problem {
+  if not is_digits(split_dots(cell).1) {
+    fail Problem(:bad_level, [line], "expected a level number, but found \"{cell}\"")
+  }
+
+  split_level(cell, :numbers, line).0
 }
 
 fn parse_level(word: Str) -> Size? { Size.of(try word.to_int()) }

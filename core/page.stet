@@ -17,6 +17,6 @@ pub fn is_page_line(line: Str) -> Bool {
     and is_digits(sheets)
 }
 
-fn is_digits(word: Str) -> Bool {
+pub fn is_digits(word: Str) -> Bool {
   not word.is_empty() and word.bytes.all(byte => byte.is_digit())
 }

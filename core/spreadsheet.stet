@@ -1,0 +1,108 @@
+// Reads a supplier's table into the same rows that a plain report gives.
+
+import ./cells { Line, Record, Scanner, Separator, lines_of, single_spaced }
+import ./columns { ColumnNames, Heading }
+import ./convention { parse_declaration }
+import ./entry { Entry, cut_see_above }
+import ./level { parse_level_cell }
+import ./outline { Declaration, Draft, Outline, with_plain_spaces }
+import ./page { is_page_line }
+import ./problem { Problem }
+import ./quantity { Quantity }
+
+// With `has_decimal_commas`, `0,5` is a half, and a quantity can't have a full stop.
+pub data TableOptions { has_decimal_commas: Bool = false, names: ColumnNames = ColumnNames {} }
+
+pub fn parse_table(report: [u8], options: TableOptions) -> Outline fails Problem {
+  lines = lines_of(report)
+  heading = Heading.find(lines, options.names)
+  declaration = find_declaration(lines[..heading.start], heading.separator)
+
+  var draft = Draft(), at = heading.end
+  while at < lines.size {
+    record = Record(lines[at..], heading.separator)
+    at += record.height
+    if is_skipped(record, heading) { continue }
+
+    entry = parse_entry(record, heading, options.has_decimal_commas)
+    level = parse_level_cell(with_plain_spaces(record.cells[heading.columns.level]), record.line)
+    draft.check_level(level, record.line)
+    draft.add(entry, level, record.line)
+  }
+
+  draft.finish(declaration)
+}
+
+fn find_declaration(titles: [Line], separator: Separator) -> Declaration? fails Problem {
+  var found: Declaration? = none
+  var scanner = Scanner(separator), at: Size = 0
+  while at < titles.size {
+    record = scanner.record_at(titles, at)
+    at += if record.fault is none { record.height } else { 1 }
+    text = record.only_text() else continue
+    convention = parse_declaration(text) else continue
+    first = found else Declaration { convention, line: record.line }
+    if first.convention != convention {
+      explanation =
+        "line {first.line} says that the table has {first.convention.label()} quantities"
+      fail Problem(:bad_line, [record.line], explanation)
+    }
+
+    found = first
+  }
+
+  found
+}
+
+fn is_skipped(record: Record, heading: Heading) -> Bool {
+  record.is_empty()
+    or heading.is_copied_by(record)
+    or (record.only_text() is some(text) and is_page_line(text))
+}
+
+fn parse_entry(record: Record, heading: Heading, has_decimal_commas: Bool) -> Entry fails Problem {
+  (cells, line, columns) = (record.cells[..], record.line, heading.columns)
+  if record.fault is some(fault) { fail fault.problem(line) }
+  if cells.size != heading.keys.size {
+    explanation = "the heading has {heading.keys.size} cells, but this row has {cells.size}"
+    fail Problem(:bad_line, [line], explanation)
+  }
+
+  number = parse_number(cells[columns.part], line)
+  quantity = parse_quantity(cells[columns.quantity], has_decimal_commas) else {
+    mark = if has_decimal_commas { "comma" } else { "point" }
+    explanation = "expected a quantity of {number}, with a {mark} before any decimals, "
+      + "but found \"{single_spaced(cells[columns.quantity])}\""
+    fail Problem(:bad_line, [line], explanation)
+  }
+
+  remarks = words_in(cells, columns.description)
+  (description, says_see_above) = cut_see_above(remarks)
+  Entry { number, quantity, description, says_see_above }
+}
+
+fn words_in(cells: [Text], column: Size?) -> Text { single_spaced(cells[column else return ""]) }
+
+fn parse_number(cell: Str, line: Int) -> Text fails Problem {
+  if cell.is_empty() { fail Problem(:bad_line, [line], "there's no part number") }
+
+  // Dots would be a second level, which might not agree with the level's column.
+  if cell.starts_with(".") {
+    fail Problem(:bad_line, [line], "a part number begins with a dot")
+  }
+
+  for char in cell.chars {
+    if char is '\n' | '\u{b}' | '\u{85}' | '\u{2028}' | '\u{2029}' {
+      fail Problem(:bad_line, [line], "a part number has a line end in it")
+    }
+  }
+
+  // A plain report reads every kind of space as this one, so no other could be written back.
+  with_plain_spaces(cell)
+}
+
+// Where a comma marks the decimals, `1.500` may be fifteen hundred.
+fn parse_quantity(cell: Str, has_decimal_commas: Bool) -> Quantity? {
+  if not has_decimal_commas { return Quantity.parse(cell) }
+  if cell.has('.') { none } else { Quantity.parse(cell.replace(",", ".")) }
+}

@@ -1,0 +1,153 @@
+// Suppliers' tables, from end to end.
+
+import ../parts {
+  ColumnNames, Convention, Form, LevelStyle, PartsList, Problem, TableOptions, WriteOptions,
+  read_report, read_table,
+}
+
+fn list_of(report: Str) -> PartsList { read_table(report, TableOptions {}, none) }
+
+fn totals_of(list: PartsList) -> Text {
+  list.totals().map(item => "{item.number} {item.amount.text}").join(", ")
+}
+
+// The table's totals, or else the problem and its lines.
+fn outcome(
+  report: [u8],
+  options: TableOptions = TableOptions {},
+  chosen: Convention? = none,
+) -> Text {
+  totals_of(read_table(report, options, chosen)) catch problem {
+    "{problem.kind.name} {problem.lines}"
+  }
+}
+
+fn rewritten(list: PartsList, form: Form, convention: Convention, levels: LevelStyle) -> Text {
+  list.write(WriteOptions { form, convention, levels, max_bytes: 1_000_000 })
+}
+
+fn read_back(list: PartsList) -> PartsList {
+  read_report(rewritten(list, each(Form.all), each(Convention.all), each(LevelStyle.all)), none)
+}
+
+test "a part number is its whole cell, wherever the pages break" {
+  heading = "Part\tQty\tLevel\tDescription"
+  var rows: List<Text> = [
+    heading,
+    "A\t1\t0\t",
+    "DIN 933\t4\t1\t12 mm bolt",
+    "Page 2\t2\t1\t3/4\" label",
+  ]
+  rows.insert(each(1..=4), each("", "Page 2 of 3\n\t\t\t\n{heading}"))
+
+  list = list_of(rows.join("\n"))
+  expect totals_of(list) == "DIN 933 4, Page 2 2"
+  expect totals_of(read_back(list)) == "DIN 933 4, Page 2 2"
+}
+
+test "a table may have its own names and decimal commas" {
+  start = "Stufe;Menge;Sachnummer\n0;1;A\n"
+  names = ColumnNames { level: "Stufe", quantity: "Menge", part: "Sachnummer" }
+  german = TableOptions { has_decimal_commas: true, names }
+  expect outcome("{start}1;0,5;GLUE", german) == "GLUE 0.5"
+  expect outcome("{start}1;0,5;GLUE", TableOptions { names }) == "bad_line [3]"
+  expect outcome("{start}1;1.500;GLUE", german) == "bad_line [3]"
+  expect outcome("{start}1;0,5;GLUE", TableOptions { has_decimal_commas: true }) == "no_heading []"
+
+  expect outcome("{start}1;1,500;X\n1;1/3;Y\n1;,5;Z", german) == "X 1.5, Y 1/3, Z 0.5"
+  expect outcome("{start}1;{each("1,500,000", "1.500,5", ",", "1,5/2")};GLUE", german)
+    == "bad_line [3]"
+}
+
+test "a row that isn't a part and a quantity is a bad line" {
+  row = each(
+    "1,B,Bolt,12,4",
+    "1,B,Bolt,",
+    "1,B,Bolt,1 500",
+    "1,,Bolt,4",
+    "1,.B,Bolt,4",
+    `1,B,"Bolt,4`,
+    `1,B,"Hex" bolt,4`,
+    "1,B,4",
+    "1,B,Bolt,4,",
+    "1,B,Bolt,4  m",
+    "1,B,Bolt,-4",
+    `1,B,Bolt,"1,500"`,
+    `1," ",Bolt,4`,
+    "1,\"B\nC\",Bolt,4",
+    "1,\"B\u{c}\",Bolt,4",
+    "1,B\u{2028}C,Bolt,4",
+    ",,See above,",
+    "Page 2,,Acme,",
+    "Quantities: total,,,",
+    "Level,Part,Description",
+    "# A comment",
+  )
+  expect outcome("Level,Part,Description,Qty\n0,A,,1\n{row}") == "bad_line [3]"
+}
+
+test "the caller may say which of two columns is the quantity" {
+  report = "Level,Part,Qty,Quantity\n0,A,1,1\n1,B,2,3"
+  expect outcome(report) == "bad_line [1]"
+  expect outcome(report, TableOptions { names: ColumnNames { quantity: "Quantity" } }) == "B 3"
+  expect outcome(report, TableOptions { names: ColumnNames { quantity: "Quantity", unit: "ME" } })
+    == "no_heading []"
+}
+
+test "a row may take several lines, and is named by its first" {
+  start = "Level,Part,Description,Qty\n0,A,\"Main\nframe\",1\n1,B,,1\n"
+  expect outcome("{start}2,A,,1") == "contains_itself [2, 4, 5]"
+  expect outcome("{start}2,C,,3") == "C 3"
+  expect list_of("{start}2,C,,3").parts()[0].description == "Main frame"
+  expect outcome(concat(["{start}2,C,\"Caf\n", [0xe9], "\",3"])) == "bad_line [5]"
+}
+
+// The outcome with these levels for A, B and C.
+fn with_levels(levels: Str) -> Text {
+  [a, b, c] = levels.split_text("|") else panic("there are three levels")
+  outcome("Level,Part,Qty\n{a},A,1\n{b},B,1\n{c},C,3")
+}
+
+test with_levels {
+  "0|1|2"                    => "C 3"
+  "01|02|002"                => "B 1, C 3"
+  "0|.1|. . 2"               => "C 3"
+  "0|1|3"                    => "bad_level [3, 4]"
+  "1|2|0"                    => "bad_level [2, 4]"
+  "0|1|.2"                   => "bad_level [4]"
+  "0|1|.."                   => "bad_level [4]"
+  "0|1|"                     => "bad_level [4]"
+  "0|1|1.1"                  => "bad_level [4]"
+  "0|1|2 2"                  => "bad_level [4]"
+  "0|1|+2"                   => "bad_level [4]"
+  "0|1|99999999999999999999" => "bad_level [4]"
+}
+
+// The outcome with these titles, for rows that fit both conventions.
+fn with_titles(titles: Str) -> Text { outcome("{titles}\nLevel,Part,Qty\n0,W,2\n1,X,6") }
+
+test with_titles {
+  "Quantities: total"                         => "X 6"
+  "Acme,,\n,\" QUANTITIES:  per parent\","    => "X 12"
+  "\"Acme\nQuantities: total"                 => "X 6"
+  "Quantities: total\nQuantities: total"      => "X 6"
+  "Quantities: total\nQuantities: per parent" => "bad_line [2]"
+  "Quantities: total,Rev B"                   => "must_choose [3, 4]"
+  "Quantities: total;;"                       => "must_choose [3, 4]"
+  "\"Formerly\nQuantities: total\n\",,"       => "must_choose [5, 6]"
+  "0,W,3"                                     => "must_choose [3, 4]"
+}
+
+test "a table's stated convention can't be overruled" {
+  report = "Acme\nQuantities: total\nLevel,Part,Qty\n0,W,2\n1,X,6"
+  expect outcome(report, chosen: :per_parent) == "wrong_convention [2]"
+}
+
+test "a table with no rows is empty" {
+  expect outcome("Level,Part,Qty\n,,\n,Page 1,\nLEVEL, part ,Qty.\n") == "empty []"
+}
+
+test "every kind of space in a part number is the same, as in a plain report" {
+  list = list_of("Level,Part,Qty\n0,DIN 933,1\n0,DIN\u{a0}933,2\n0,\" DIN\t933 \",4")
+  expect totals_of(read_back(list)) == "DIN 933 7"
+}
