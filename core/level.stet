@@ -1,4 +1,4 @@
-// The dots or the number that a line begins with.
+// The dots or the number that a line begins with, or that a table's level or outline cell has.
 
 import ./page { is_digits }
 import ./problem { Problem }
@@ -83,6 +83,26 @@ pub fn parse_level_cell(cell: Str, line: Int) -> Size fails Problem {
   }
 
   split_level(cell, :numbers, line).0
+}
+
+// Reads a table's outline number, such as `2.1`, and returns its level. `path` has the numbers of
+// the row before, and is given this row's. Their sizes have no limit, so they're kept as digits.
+pub fn follow_outline(edit path: List<Text>, cell: Str, line: Int) -> Size fails Problem {
+  numbers = cell.split('.').map(number => "{number.trim_start_chars("0")}")
+  if not numbers.all(number => is_digits(number)) {
+    explanation = "expected numbers from 1 up, joined by dots, but found \"{cell}\""
+    fail Problem(:bad_level, [line], explanation)
+  }
+
+  // The nearest row above with fewer numbers is the row before, or one that it's inside.
+  level = numbers.size - 1
+  if path.first_items(level) != numbers[..level] {
+    explanation = "{cell} isn't among the rows inside {cell.cut_last('.').0}"
+    fail Problem(:bad_level, [line], explanation)
+  }
+
+  path = numbers
+  level
 }
 
 fn parse_level(word: Str) -> Size? { Size.of(try word.to_int()) }

@@ -4,7 +4,7 @@ import ./cells { Line, Record, Scanner, Separator, lines_of, single_spaced }
 import ./columns { ColumnNames, Heading }
 import ./convention { parse_declaration }
 import ./entry { Entry, cut_see_above }
-import ./level { parse_level_cell }
+import ./level { follow_outline, parse_level_cell }
 import ./outline { Declaration, Draft, Outline, with_plain_spaces }
 import ./page { is_page_line }
 import ./problem { Problem }
@@ -18,14 +18,20 @@ pub fn parse_table(report: [u8], options: TableOptions) -> Outline fails Problem
   heading = Heading.find(lines, options.names)
   declaration = find_declaration(lines[..heading.start], heading.separator)
 
-  var draft = Draft(), at = heading.end
+  var draft = Draft(), path = List<Text>(), at = heading.end
   while at < lines.size {
     record = Record(lines[at..], heading.separator)
     at += record.height
     if is_skipped(record, heading) { continue }
 
     entry = parse_entry(record, heading, options.has_decimal_commas)
-    level = parse_level_cell(with_plain_spaces(record.cells[heading.columns.level]), record.line)
+    cell = with_plain_spaces(record.cells[heading.columns.level])
+    level = if heading.columns.is_outline {
+      follow_outline(edit path, cell, record.line)
+    } else {
+      parse_level_cell(cell, record.line)
+    }
+
     draft.check_level(level, record.line)
     draft.add(entry, level, record.line)
   }

@@ -123,6 +123,53 @@ test with_levels {
   "0|1|99999999999999999999" => "bad_level [4]"
 }
 
+test "an outline may stand in for levels" {
+  report = "ITEM NO.,PART NUMBER,QTY.\n1,FRAME,1\n2,WHEEL,2\n2.1,SPOKE,36\n3,SPOKE,6"
+  expect outcome(report) == "must_choose [3, 4]"
+  expect outcome(report, chosen: :per_parent) == "FRAME 1, SPOKE 78"
+  expect outcome("Quantities: total,,\n{report}") == "FRAME 1, SPOKE 42"
+
+  number = each("1.1", "2.0", "2.1.1", "0", "", "2.", ".1", "2..1", "2.a", "2. 1", "2.-1", "+3")
+  expect outcome(report.replace("2.1", number)) == "bad_level [4]"
+}
+
+test "outline numbers may be padded, huge, repeated or out of order" {
+  huge = "99999999999999999999"
+  report = "Item,Part,Qty\n{huge},A,1\n0{huge}.20,B,1\n{huge}.020.1,X,2\n{huge}.20,X,3\n7,X,4"
+  expect outcome(report) == "X 9"
+}
+
+// The rule in the ticket's words. Returns the position of the last row's parent, or -1 for the top.
+fn parent_of_last(items: [Text]) -> Int? {
+  last = items[items.size - 1]
+  if not last.has('.') { return -1 }
+
+  nearest = try items.find_last_where(item => item.count(".") < last.count("."))
+  if items[nearest] == last.cut_last('.').0 { nearest } else { none }
+}
+
+// Tries every way to add up to `more` rows to a sound outline.
+fn expect_nesting_after(items: [Text], more: Int) {
+  for item in ["1", "2", "11", "1.1", "1.2", "2.1", "11.1", "1.1.1", "1.2.1", "2.1.1", "1.1.1.1"] {
+    longer = items + ["{item}"]
+    rows = List.filled_by(longer.size, at => "{longer[at]},P{at},1")
+    report = "Item,Part,Qty\n{rows.join("\n")}"
+    parent = parent_of_last(longer) else {
+      expect outcome(report) == "bad_level [{longer.size + 1}]"
+      continue
+    }
+
+    list = list_of(report)
+    siblings = if parent == -1 { list.top_level() } else { list.parts()[parent].components }
+    expect siblings.last()?.number == "P{items.size}"
+    if more > 1 { expect_nesting_after(longer, more - 1) }
+  }
+}
+
+test "a row goes inside the nearest row above with fewer numbers, or is refused" {
+  expect_nesting_after([], 5)
+}
+
 // The outcome with these titles, for rows that fit both conventions.
 fn with_titles(titles: Str) -> Text { outcome("{titles}\nLevel,Part,Qty\n0,W,2\n1,X,6") }
 
