@@ -9,7 +9,7 @@ import ./listing {
 import ./order { has_each_once, no_room_for_repeats, place }
 import ./outline { Outline, Row }
 import ./problem { Problem }
-import ./units { unit_of }
+import ./units { Measure }
 
 // `definition` is the position of the part's first listing.
 pub data CatalogPart { number: Text, description: Text, definition: Size }
@@ -69,19 +69,15 @@ spec fn mixes_units(rows: [Row]) -> Bool {
   }
 }
 
-// Whether each of these rows that has a unit has the one that `description` begins with.
-spec fn keep_to_unit(rows: [Row], positions: [Size], description: Str) -> Bool {
+// Whether each of these rows that has a unit has this one.
+spec fn keep_to_unit(rows: [Row], positions: [Size], common: Measure?) -> Bool {
   every at in positions {
-    if rows.get(at) is some(row) and unit_of(row.entry.description) is some(unit) {
-      unit_of(description) == unit
-    }
+    if rows.get(at) is some(row) and row.entry.unit() is some(unit) { common == unit }
   }
 }
 
 spec fn have_different_units(row: Row, other: Row) -> Bool {
-  unit_of(row.entry.description) is some(unit)
-    and unit_of(other.entry.description) is some(other_unit)
-    and unit != other_unit
+  row.entry.unit() is some(unit) and other.entry.unit() is some(other_unit) and unit != other_unit
 }
 
 pub fn Catalog.new(outline: Outline) -> Catalog fails Problem {
@@ -94,7 +90,7 @@ pub fn Catalog.new(outline: Outline) -> Catalog fails Problem {
   for number, positions in rows_by_number {
     definition = positions.filter_map(at => listing_of_row[at]).first()
       else fail undefined(number, positions.map(at => outline.rows[at].line))
-    description = choose_description(outline.rows, positions)
+    description = outline.rows[choose_description(outline.rows, positions)].entry.description
     if not listings[definition].contents.is_empty() {
       proof has_a_row_inside(listings[definition], outline.rows, rows_by_number.keys())
       refuse_zeros(outline.rows, positions)
@@ -116,9 +112,13 @@ fn undefined(number: Str, lines: [Int]) -> Problem {
   Problem(:undefined, lines, "{number} says \"see above\", but no line says what's in it")
 }
 
-// Returns the first of a part's descriptions that has a unit, or failing that the first of any.
-fn choose_description(rows: [Row], positions: [Size]) -> Text fails Problem {
-  claim if succeeds { keep_to_unit(rows, positions, result) }
+// Returns the position of the first of a part's rows that has a unit, or failing that the first
+// that has a description.
+fn choose_description(rows: [Row], positions: [Size]) -> Size fails Problem {
+  claim if succeeds and rows.get(result) is some(best) {
+    keep_to_unit(rows, positions, best.entry.unit())
+  }
+
   claim if fails problem {
     problem.kind is :conflict and any one in positions {
       any other in positions {
@@ -131,15 +131,15 @@ fn choose_description(rows: [Row], positions: [Size]) -> Text fails Problem {
   for done, at in positions[1..] {
     invariant positions.has(chosen)
     invariant if rows.get(chosen) is some(best) {
-      keep_to_unit(rows, positions[..done + 1], best.entry.description)
+      keep_to_unit(rows, positions[..done + 1], best.entry.unit())
     }
 
     row = rows[at]
-    if row.entry.description.is_empty() { continue }
+    if row.entry.description.is_empty() and row.entry.unit_cell is none { continue }
 
-    match (unit_of(rows[chosen].entry.description), unit_of(row.entry.description)) {
+    match (rows[chosen].entry.unit(), row.entry.unit()) {
       (some(first), some(unit)) => if first != unit {
-        explanation = "{row.entry.number} is measured both in {first.symbol} and in {unit.symbol}"
+        explanation = "{row.entry.number} is measured both in {first} and in {unit}"
         fail Problem(:conflict, [rows[chosen].line, row.line], explanation)
       }
       (none, some(_)) => chosen = at
@@ -147,7 +147,7 @@ fn choose_description(rows: [Row], positions: [Size]) -> Text fails Problem {
     }
   }
 
-  rows[chosen].entry.description
+  chosen
 }
 
 // The totals inside 0 of an assembly would all be 0, and wouldn't say what one of it holds.

@@ -4,8 +4,20 @@ import unicode
 import ./level { looks_like_a_level }
 import ./problem { Problem }
 import ./quantity { Quantity }
+import ./units { Measure, unit_of }
 
-pub data Entry { number: Text, quantity: Quantity, description: Text, says_see_above: Bool }
+// `unit_cell` is what a table's unit cell names, if that's filled.
+pub data Entry {
+  number: Text,
+  quantity: Quantity,
+  description: Text,
+  says_see_above: Bool,
+  unit_cell: Measure? = none,
+}
+
+pub fn Entry.unit(self) -> Measure? {
+  if @unit_cell is none { :listed(try unit_of(@description)) } else { @unit_cell }
+}
 
 // `text` has no space at its start, and `line` is only for a Problem.
 pub fn Entry.parse(text: Str, line: Int) -> Entry fails Problem {

@@ -9,6 +9,7 @@ import ./outline { Declaration, Draft, Outline, with_plain_spaces }
 import ./page { is_page_line }
 import ./problem { Problem }
 import ./quantity { Quantity }
+import ./units { measure_in_cell }
 
 // With `has_decimal_commas`, `0,5` is a half, and a quantity can't have a full stop.
 pub data TableOptions { has_decimal_commas: Bool = false, names: ColumnNames = ColumnNames {} }
@@ -83,8 +84,16 @@ fn parse_entry(record: Record, heading: Heading, has_decimal_commas: Bool) -> En
   }
 
   remarks = words_in(cells, columns.description)
-  (description, says_see_above) = cut_see_above(remarks)
-  Entry { number, quantity, description, says_see_above }
+  (wording, says_see_above) = cut_see_above(remarks)
+  unit = words_in(cells, columns.unit)
+  description = "{unit} {wording}"
+  Entry {
+    number,
+    quantity,
+    description: description.trim(),
+    says_see_above,
+    unit_cell: measure_in_cell(unit),
+  }
 }
 
 fn words_in(cells: [Text], column: Size?) -> Text { single_spaced(cells[column else return ""]) }

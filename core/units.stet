@@ -1,5 +1,7 @@
 // Units of measure. They're recognized only so that metres are never added to centimetres.
 
+import unicode
+
 // A hyphen or a full stop inside a word isn't among these, as `L-bracket` and `M2.5` aren't units.
 const separators = ascii_set(` ,;:()[]{}<>`)
 
@@ -44,4 +46,26 @@ pub fn unit_of(description: Str) -> Unit? {
   text = description.trim_start_chars(separators)
   word = text[..text.find_in(separators) else text.size].trim_suffix(".").lower_ascii()
   units_by_spelling.get(word)
+}
+
+// What a row's quantity is measured in. Only a table's unit cell can name a unit that isn't listed,
+// and its letter case is then folded.
+pub type Measure = listed(Unit) | other(Text)
+
+pub Measure is Shown {
+  fn text(self) -> Text {
+    match self {
+      :listed(unit) => unit.symbol
+      :other(name) => name
+    }
+  }
+}
+
+// `cell` has single spaces between its words. All of it counts, so `kg (dry)` isn't `kg (wet)`.
+pub fn measure_in_cell(cell: Str) -> Measure? {
+  if cell.is_empty() { return none }
+
+  word = cell.trim_chars(separators).trim_suffix(".").trim_end_chars(separators).lower_ascii()
+  if units_by_spelling.get(word) is some(unit) { return :listed(unit) }
+  :other(unicode.fold_full(cell))
 }

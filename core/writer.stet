@@ -3,7 +3,7 @@
 part proofs/writer
 
 import ./convention { Convention }
-import ./entry { in_quotes, spell_number }
+import ./entry { cut_see_above, in_quotes, spell_number }
 import ./level { LevelStyle, may_have_odd_level }
 import ./page { is_page_line }
 import ./problem { Problem }
@@ -89,7 +89,7 @@ spec fn may_follow(
 ) -> Bool {
   opaque
   part = structure.parts.get(line.component.part) else return false
-  remark = if line.says_see_above { "see above" } else { part.description[..] }
+  remark = if line.says_see_above { "see above" } else { remark_for(part.description) }
   count = count_under(earlier, line.under, options.convention)
   goes_under(earlier, line.under, line.level)
     and line.quantity.value() == line.component.quantity.value().times(count)
@@ -144,7 +144,7 @@ pub fn write_report(structure: Structure, options: WriteOptions) -> Text fails P
     part = structure.parts[component.part]
     quantity = options.convention.on_line(component.quantity, parent)
     says_see_above = options.form is :abbreviated and is_listed[component.part]
-    remark = if says_see_above { "see above" } else { part.description[..] }
+    remark = if says_see_above { "see above" } else { remark_for(part.description) }
     text = part_line(options.levels.mark(level), part.number, quantity, remark)
     add_line(edit report, text.trim_end(), options.max_bytes)
     spec line = Line { component, level, under, quantity, says_see_above, text: text.trim_end() }
@@ -162,6 +162,9 @@ pub fn write_report(structure: Structure, options: WriteOptions) -> Text fails P
 
   report
 }
+
+// A table's unit cell can put "see above" in a description, and it mustn't be read as a reference.
+fn remark_for(description: Str) -> Str { cut_see_above(description).0 }
 
 // A part number is in quotes if it would be taken for the start of a page line, or for a level.
 fn part_line(mark: Str, number: Str, quantity: Quantity, remark: Str) -> Text {

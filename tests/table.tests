@@ -30,6 +30,30 @@ fn read_back(list: PartsList) -> PartsList {
   read_report(rewritten(list, each(Form.all), each(Convention.all), each(LevelStyle.all)), none)
 }
 
+const bicycle = """
+  Acme Cycles,,,,,
+  Item,Level,Part No.,Description,Qty,UOM
+  ,0,BIKE,Touring bicycle,1,EA
+  10,1,WHEEL,"Wheel, 26"" road",2,EA
+  10,2,SPOKE,Spoke,72,EA
+  20,1,KIT,,1,
+  """
+
+test "a table is read into assemblies, and rewritten as a plain report" {
+  list = list_of("{bicycle}\n10,2,WHEEL,,1,\n10,3,SPOKE,,36,pcs")
+  expect list.convention() == :total and totals_of(list) == "SPOKE 108"
+  expect rewritten(list, :abbreviated, :per_parent, :dots) == """
+    Quantities: per parent
+    BIKE  1  EA Touring bicycle
+    .WHEEL  2  EA Wheel, 26" road
+    ..SPOKE  36  EA Spoke
+    .KIT  1
+    ..WHEEL  1  see above
+
+    """
+  expect outcome("{bicycle}\n10,2,WHEEL,See above,1,") == "must_choose [4, 5]"
+}
+
 test "a part number is its whole cell, wherever the pages break" {
   heading = "Part\tQty\tLevel\tDescription"
   var rows: List<Text> = [
@@ -197,4 +221,61 @@ test "a table with no rows is empty" {
 test "every kind of space in a part number is the same, as in a plain report" {
   list = list_of("Level,Part,Qty\n0,DIN 933,1\n0,DIN\u{a0}933,2\n0,\" DIN\t933 \",4")
   expect totals_of(read_back(list)) == "DIN 933 7"
+}
+
+fn screws(one: Str, other: Str) -> Text {
+  "Level,Part,Qty,Description,UOM\n0,A,1,,\n1,S,4,M3 x 10,{one}\n1,K,1,,\n2,S,2,Screw,{other}"
+}
+
+test "a unit cell is the row's unit, whatever its description says" {
+  (one, other) = each(
+    ("ea", "PCS"),
+    ("BOX", "box"),
+    ("STÜCK", "Stück"),
+    ("box  of 10", "Box of\u{a0}10"),
+    ("pcs.", "(each)."),
+    ("M²", "[m2.]"),
+    ("BOX", ""),
+    ("", "m³"),
+  )
+  expect outcome(screws(one, other)) == "S 6"
+}
+
+test "quantities in two different units are never added" {
+  (one, other) = each(
+    ("M", "CM"),
+    ("BOX", "ea"),
+    ("BOX", "ROLL"),
+    ("box of 10", "box of 100"),
+    ("m", "m roll"),
+    ("kg (dry)", "kg (wet)"),
+    ("", "BOX"),
+    ("\"\n\"", "ea"),
+  )
+  last = if one.has('\n') { 6 } else { 5 }
+  expect outcome(screws(one, other)) == "conflict [3, {last}]"
+}
+
+test "a row that says \"see above\" has its unit too" {
+  expect outcome("Level,Part,Qty,Unit,Description\n0,S,1,BOX,\n0,S,1,ROLL,see above")
+    == "conflict [2, 3]"
+}
+
+test "a plain report is refused if its units would be missed" {
+  report = screws("ea", "PCS").replace(",", "\t")
+  expect read_report(report, none) fails Problem { kind: :bad_line, lines: [1], .. }
+}
+
+test "a part's description is that of its first row with a unit" {
+  report = "Level,Part,Qty,Description,Unit\n0,S,1,Screw,\n0,S,1, Hex \t screw ,Box\n0,S,1,Bolt,BOX"
+  expect list_of(report).parts()[0].description == "Box Hex screw"
+}
+
+test "\"see above\" doesn't count in a unit cell, even once it's rewritten" {
+  (unit, description) = each(("see above", "all"), ("see", "above all"), ("(See", "above)"))
+  list = list_of(
+    "Level,Part,Qty,Unit,Description\n0,A,1,{unit},{description}\n1,B,2,{unit},{description}"
+  )
+  expect list.parts().all(part => part.description == "{unit} {description}")
+  expect totals_of(read_back(list)) == "B 2"
 }
