@@ -66,7 +66,8 @@
 
 ### Tables
 - Spaces round a cell's text are dropped inside its quotes too. A tab or a no-break space in a part
-  number is read as a space, as it is in a plain report.
+  number is read as a space, as it is in a plain report. One that has only zero-width characters
+  counts as empty.
 - A vertical tab, U+0085, U+2028 or U+2029 never ends a row. Inside a part number it counts as a line
   end, and elsewhere as a space.
 - A title may be badly quoted, and never hides the heading. A heading that's badly quoted is refused.

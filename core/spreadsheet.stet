@@ -99,7 +99,8 @@ fn parse_entry(record: Record, heading: Heading, has_decimal_commas: Bool) -> En
 fn words_in(cells: [Text], column: Size?) -> Text { single_spaced(cells[column else return ""]) }
 
 fn parse_number(cell: Str, line: Int) -> Text fails Problem {
-  if cell.is_empty() { fail Problem(:bad_line, [line], "there's no part number") }
+  // One that has only zero-width characters looks empty, and a plain report couldn't have it.
+  if cell.is_blank() { fail Problem(:bad_line, [line], "there's no part number") }
 
   // Dots would be a second level, which might not agree with the level's column.
   if cell.starts_with(".") {

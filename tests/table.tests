@@ -98,6 +98,8 @@ test "a row that isn't a part and a quantity is a bad line" {
     "1,B,Bolt,-4",
     `1,B,Bolt,"1,500"`,
     `1," ",Bolt,4`,
+    "1,\u{feff},Bolt,4",
+    "1,\u{200b} \u{2060},Bolt,4",
     "1,\"B\nC\",Bolt,4",
     "1,\"B\u{c}\",Bolt,4",
     "1,B\u{2028}C,Bolt,4",
