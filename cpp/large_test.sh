@@ -41,3 +41,23 @@ awk 'BEGIN {
 [ "$(wc -l <"$work/rewritten")" -eq 1003 ]
 if "$planner" expand "$work/doubling" 2>"$work/error"; then exit 1; fi
 grep -q "longer than max_bytes" "$work/error"
+
+# The million lines as a table, with an outline and a cell that takes two lines.
+awk 'BEGIN {
+  print "Qty;Description;Part;Item;Unit\n1;;TOP;1;"
+  for (use = 1; use <= 10000; use++) {
+    count = int((use - 1) / 100) % 10 + 1
+    print count ";\"An\nassembly\";A" use % 100 ";1." use ";ea"
+    for (part = 1; part <= 99; part++) print count ";A basic part;P" part ";1." use "." part ";BOX"
+  }
+}' >"$work/table"
+"$planner" totals "$work/table" --table >"$work/totals"
+[ "$(wc -l <"$work/totals")" -eq 99 ]
+[ "$(cut -f2 "$work/totals" | sort -u)" = 55000 ]
+
+# Each of these titles opens a row that would run to the end of the table.
+awk 'BEGIN {
+  for (n = 0; n < 200000; n++) print "a\",\"b"
+  print "Level,Part,Qty\n0,X,2"
+}' >"$work/titles"
+[ "$("$planner" totals "$work/titles" --table | cut -f2)" = 2 ]

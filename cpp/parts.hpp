@@ -44,6 +44,17 @@ struct WriteOptions {
   std::size_t max_bytes = 64 << 20;
 };
 
+// A supplier's own names for columns, in UTF-8. Each replaces the usual ones, and has to be in the
+// heading.
+struct ColumnNames {
+  std::optional<std::string> level, outline, part, quantity, description, unit;
+};
+
+struct TableOptions {
+  bool has_decimal_commas = false;  // Then 0,5 is a half, and a quantity can't have a full stop.
+  ColumnNames names;
+};
+
 // parts.h describes each of these.
 enum class ProblemKind : std::uint8_t {
   bad_line = parts_ProblemKind_bad_line,
@@ -147,25 +158,42 @@ inline Problem convert(const parts_Problem &problem) {
   return {ProblemKind(problem.kind), {lines.data, lines.data + lines.size}, convert(problem.message)};
 }
 
+// What these return points into their argument.
+inline parts_Bytes lend_report(std::string_view report) {
+  return {reinterpret_cast<const std::uint8_t *>(report.data()), report.size()};
+}
+
+inline parts_TextOrNone lend_name(const std::optional<std::string> &name) {
+  if (!name) return {};
+  return {true, {name->data(), name->size(), 0}};
+}
+
 }  // namespace detail
 
 // A report that has been read. It never changes, so copies share it, any number of threads may use
 // it at once, and it's still good after a call has thrown.
 class PartsList {
  public:
-  // Reads a report in UTF-8, or throws a Problem. If that's must_choose, call this again with a
-  // convention. Unless max_memory is 0, this call and each later one on the list throws
+  // Reads a plain report in UTF-8, or throws a Problem. If that's must_choose, call this again with
+  // a convention. Unless max_memory is 0, this call and each later one on the list throws
   // std::bad_alloc in place of using more than that many bytes.
   explicit PartsList(std::string_view report, std::optional<Convention> chosen = std::nullopt,
                      std::size_t max_memory = 0)
-      : heap_(std::make_shared<detail::Heap>(max_memory)), max_memory_(max_memory) {
-    parts_Bytes bytes{reinterpret_cast<const std::uint8_t *>(report.data()), report.size()};
-    parts_ConventionOrNone choice{};
-    if (chosen) choice = {true, parts_Convention(*chosen)};
+      : PartsList(max_memory, chosen, parts_try_read_report, detail::lend_report(report)) {}
 
-    auto result = heap_->call<parts_PartsListOrProblem>(parts_try_read_report, bytes, choice);
-    if (result.kind == parts_PartsListOrProblem_failed) throw detail::convert(result.failed);
-    list_ = result.ok;
+  // Does the same for a table, whose cells are separated by tabs, commas or semicolons.
+  static PartsList from_table(std::string_view report, const TableOptions &options = {},
+                              std::optional<Convention> chosen = std::nullopt,
+                              std::size_t max_memory = 0) {
+    parts_TableOptions table{};
+    table.has_decimal_commas = options.has_decimal_commas;
+    table.names.level = detail::lend_name(options.names.level);
+    table.names.outline = detail::lend_name(options.names.outline);
+    table.names.part = detail::lend_name(options.names.part);
+    table.names.quantity = detail::lend_name(options.names.quantity);
+    table.names.description = detail::lend_name(options.names.description);
+    table.names.unit = detail::lend_name(options.names.unit);
+    return PartsList(max_memory, chosen, parts_try_read_table, detail::lend_report(report), &table);
   }
 
   // Declaring these makes a move a copy, so that a list never points at memory it doesn't share.
@@ -205,6 +233,19 @@ class PartsList {
   }
 
  private:
+  // Calls `read` with these arguments, and then the choice.
+  template <class Function, class... Arguments>
+  PartsList(std::size_t max_memory, std::optional<Convention> chosen, Function *read,
+            Arguments... arguments)
+      : heap_(std::make_shared<detail::Heap>(max_memory)), max_memory_(max_memory) {
+    parts_ConventionOrNone choice{};
+    if (chosen) choice = {true, parts_Convention(*chosen)};
+
+    auto result = heap_->call<parts_PartsListOrProblem>(read, arguments..., choice);
+    if (result.kind == parts_PartsListOrProblem_failed) throw detail::convert(result.failed);
+    list_ = result.ok;
+  }
+
   // A call that stops loses its heap, so it's never given the list's own.
   template <class Result, class Function>
   auto fetch(Function function) const -> decltype(detail::convert(std::declval<Result>())) {

@@ -91,6 +91,27 @@ static void problems_have_their_lines() {
   }
 }
 
+static void reads_a_table() {
+  const char *report = "Level,Part,Qty\n0,WHEEL,2\n1,DIN 933,36\n";
+  EXPECT(thrown_by<parts::Problem>([&] { PartsList::from_table(report); }).kind ==
+         ProblemKind::must_choose);
+  EXPECT(listed(PartsList::from_table(report, {}, Convention::per_parent).totals()) == "72 DIN 933;");
+  thrown_by<std::bad_alloc>([&] { PartsList::from_table(report, {}, Convention::total, 100); });
+
+  parts::TableOptions options;
+  options.names.level = "Stufe";
+  auto problem = thrown_by<parts::Problem>([&] { PartsList::from_table(report, options); });
+  EXPECT(problem.kind == ProblemKind::no_heading && problem.lines.empty());
+
+  options.has_decimal_commas = true;
+  options.names.part = "Sachnummer";
+  options.names.quantity = "Menge";
+  options.names.description = "Name";
+  options.names.unit = "ME";
+  PartsList list = PartsList::from_table("Name;Stufe;Menge;ME;Sachnummer\nLeim;0;0,5;kg;GLUE", options);
+  EXPECT(listed(list.totals()) == "0.5 GLUE;" && list.parts().at(0).description == "kg Leim");
+}
+
 static void writes_the_list_back() {
   PartsList list(cart);
   EXPECT(list.write() ==
@@ -183,6 +204,7 @@ int main() {
   reads_assemblies_and_totals();
   the_caller_chooses();
   problems_have_their_lines();
+  reads_a_table();
   writes_the_list_back();
   a_list_outlives_its_report_and_its_copies();
   running_out_of_memory_loses_nothing();

@@ -14,19 +14,37 @@ const char *const usage =
     "  --per-parent    FILE's quantities are per parent\n"
     "  --total         FILE's quantities are totals\n"
     "  --write-totals  write totals, and not quantities per parent\n"
-    "  --numbers       write level numbers, and not dots\n";
+    "  --numbers       write level numbers, and not dots\n"
+    "  --table         FILE is a table, with tabs, commas or semicolons between its cells\n"
+    "Each of these also says that FILE is a table:\n"
+    "  --decimal-commas    0,5 is a half\n"
+    "  --KIND-column NAME  the supplier's own name for a column, where KIND is level, outline,\n"
+    "                      part, quantity, description or unit\n";
 
 struct Request {
   std::string command;
   std::string path;
   std::optional<parts::Convention> chosen;
   parts::WriteOptions options;
+  bool is_table = false;
+  parts::TableOptions table;
 };
+
+// Returns the name that this option sets, or null if it's some other option.
+std::optional<std::string> *column_name(const std::string &option, parts::ColumnNames &names) {
+  if (option == "--level-column") return &names.level;
+  if (option == "--outline-column") return &names.outline;
+  if (option == "--part-column") return &names.part;
+  if (option == "--quantity-column") return &names.quantity;
+  if (option == "--description-column") return &names.description;
+  if (option == "--unit-column") return &names.unit;
+  return nullptr;
+}
 
 std::optional<Request> parse_arguments(const std::vector<std::string> &words) {
   if (words.size() < 2) return std::nullopt;
 
-  Request request{words[0], words[1], std::nullopt, {}};
+  Request request{words[0], words[1], std::nullopt, {}, false, {}};
   if (request.command == "expand") request.options.form = parts::Form::expanded;
   else if (request.command != "abbreviate" && request.command != "totals") return std::nullopt;
 
@@ -35,7 +53,14 @@ std::optional<Request> parse_arguments(const std::vector<std::string> &words) {
     else if (*word == "--total" && !request.chosen) request.chosen = parts::Convention::total;
     else if (*word == "--write-totals") request.options.convention = parts::Convention::total;
     else if (*word == "--numbers") request.options.levels = parts::LevelStyle::numbers;
-    else return std::nullopt;
+    else if (*word == "--table") request.is_table = true;
+    else if (*word == "--decimal-commas") request.is_table = request.table.has_decimal_commas = true;
+    else {
+      std::optional<std::string> *name = column_name(*word, request.table.names);
+      if (!name || name->has_value() || ++word == words.end()) return std::nullopt;
+      *name = *word;
+      request.is_table = true;
+    }
   }
   return request;
 }
@@ -46,8 +71,14 @@ std::string read_file(const std::string &path) {
   return {std::istreambuf_iterator<char>(file), {}};
 }
 
+parts::PartsList read_list(const Request &request) {
+  std::string report = read_file(request.path);
+  if (request.is_table) return parts::PartsList::from_table(report, request.table, request.chosen);
+  return parts::PartsList(report, request.chosen);
+}
+
 void run(const Request &request) {
-  parts::PartsList list(read_file(request.path), request.chosen);
+  parts::PartsList list = read_list(request);
   if (request.command == "totals") {
     for (const parts::Item &item : list.totals()) {
       std::cout << item.number << '\t' << item.amount.text << '\n';

@@ -32,3 +32,28 @@ expect 0 'Quantities: total\n0  TRAILER  1\n1  AXLE  2\n2  WHEEL  4\n3  NUT  20\
 printf 'A 1\n.B 1\n..A 1\n' >"$work/cycle"
 expect 1 "$work/cycle: lines 1, 2, 3: A contains itself: A > B > A\n" totals "$work/cycle"
 expect 1 "$work/missing: can't open it\n" totals "$work/missing"
+
+expect 0 'DIN 933\t1\nSPOKE\t108\n' totals samples/wheels.csv --table
+expect 0 'Quantities: per parent
+BIKE  1  EA Touring bicycle
+.WHEEL  2  EA Wheel, 26" road
+..SPOKE  36  EA Spoke
+.KIT  1  EA Spares kit
+..WHEEL  1  see above
+.."DIN 933"  1  BOX M6 x 20 bolt\n' abbreviate samples/wheels.csv --table
+expect 0 'Quantities: per parent
+RAHMEN  1  Stück Rahmen, lackiert
+.LACK  0.25  l Decklack
+.ROHR  3  Stück Stahlrohr\n' expand samples/rahmen.csv --decimal-commas --outline-column Pos \
+  --part-column Sachnummer --quantity-column Menge --description-column Benennung --unit-column ME
+
+printf 'Stufe\tPart\tQty\n0\tW\t2\n1\tX\t6\n' >"$work/table"
+expect 0 'X\t12\n' totals "$work/table" --level-column Stufe --per-parent
+expect 1 "$work/table: the table has no heading with columns for the level (Level, Lvl) or outline \
+(Item, Item No.) and the part (Part, Part No., Part Number, Component) and the quantity (Qty, \
+Quantity)\n" totals "$work/table" --table
+
+usage="$("$planner" 2>&1 || true)\n"
+expect 2 "$usage" totals "$work/table" --level-column
+expect 2 "$usage" totals "$work/table" --level-column Stufe --level-column Ebene
+expect 2 "$usage" totals "$work/table" --cost-column Preis
