@@ -143,7 +143,8 @@ fn choose_description(rows: [Row], positions: [Size]) -> Size fails Problem {
         fail Problem(:conflict, [rows[chosen].line, row.line], explanation)
       }
       (none, some(_)) => chosen = at
-      (_, none) => if rows[chosen].entry.description.is_empty() { chosen = at }
+      (some(_), none) => {}
+      (none, none) => if rows[chosen].entry.description.is_empty() { chosen = at }
     }
   }
 
