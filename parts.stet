@@ -77,7 +77,7 @@ spec fn PartsList.is_read_from(self, outline: Outline, chosen: Convention?) -> B
   }
 }
 
-fn PartsList.new(outline: Outline, chosen: Convention?) -> PartsList fails Problem {
+fn PartsList.new(take outline: Outline, chosen: Convention?) -> PartsList fails Problem {
   claim if succeeds { result.is_read_from(outline, chosen) }
 
   // Each problem reaches the caller, so no guess takes a question's place, and there are no others.
@@ -91,11 +91,16 @@ fn PartsList.new(outline: Outline, chosen: Convention?) -> PartsList fails Probl
 
   convention = combine_choices(outline.declaration, chosen)
   catalog = Catalog(outline)
+
+  // Keeping the rows to the end would take a quarter more memory.
+  spec rows = outline.rows
+  _ = take outline
+
   reading = interpret(catalog, convention)
   prove every used: Convention {
-    if reading.is_by(used) { is_true_to(reading.structure, outline.rows, used) }
+    if reading.is_by(used) { is_true_to(reading.structure, rows, used) }
   } by {
-    reading_is_true(outline.rows, catalog, reading.structure, used)
+    reading_is_true(rows, catalog, reading.structure, used)
   }
 
   PartsList { reading }
