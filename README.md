@@ -1,7 +1,8 @@
 # Indented parts lists
-A library for C++17 that reads suppliers' indented parts reports into shared assemblies. It works out
-whether their quantities are per parent or totals for the finished product, totals each basic part
-exactly, and writes the list back, expanded or abbreviated. It keeps no stock and touches no files.
+A library for C++17 that reads suppliers' indented parts reports and spreadsheet exports into shared
+assemblies. It works out whether their quantities are per parent or totals for the finished product,
+totals each basic part exactly, and writes the list back, expanded or abbreviated. It keeps no stock
+and touches no files.
 
 ## Build it and try it
 ```sh
@@ -12,6 +13,7 @@ c++ -std=c++17 -O2 -Iout -Icpp cpp/planner.cpp out/libparts.a -pthread -o out/pl
 out/planner totals samples/bicycle.txt
 out/planner abbreviate samples/bicycle.txt
 out/planner expand samples/trailer.txt --total --numbers
+out/planner abbreviate samples/wheels.csv --table
 ```
 cpp/planner.cpp is a small caller. In samples/bicycle.txt, two wheels have 72 spokes and a spare one
 has 36, so its quantities have to be totals. The second command prints:
@@ -59,16 +61,18 @@ int main() {
   std::cout << list.write({parts::Form::expanded, parts::Convention::total});
 }
 ```
+`PartsList::from_table(report, options, convention)` reads a table, as described below.
+
 `parts()` gives each assembly once, with what goes into one of it. A list never changes, so threads
 can share one.
 
-A million lines take about 4 s and 1 GB to read, and writing takes up to twice as long again.
+A million lines, plain or in a table, take about 4 s and 1 GB to read, and writing takes up to twice as long again.
 `write` refuses to go over its `max_bytes`, which is 64 MiB unless you change it. That isn't a limit
 on memory: `write` reads its report back, which can take 2 GB for 25 MB of short lines. For reports
 that you don't trust, give the constructor a `max_memory` too. Nothing limits a call's time, and a
 total of 30,000 fractions with different denominators takes half a minute.
 
-## The format
+## Plain reports
 A report is UTF-8 text. Each line has these, in this order, with spaces or tabs between them:
 
 | | |
@@ -88,7 +92,9 @@ of DIN. A word such as `12mm` or `500,5` couldn't be a quantity, and just begins
 
 Blank lines, rules of `-` or `=`, headings such as `Level Part Qty Description`, and comments that
 begin with `#` and a space are skipped. Before its parts, a report may say `Quantities: per parent`
-or `Quantities: total`, as every report that the library writes does. NOTES.md has the finer rules.
+or `Quantities: total`, as every report that the library writes does. A heading may only have `UOM`
+straight after the quantity, since units in any other column would be missed. NOTES.md has the finer
+rules.
 
 A *page line* has no level dots or number, and begins, after any spaces, with the words `Page N`,
 `Page N/M` or `Sheet N of M`. N and M are runs of digits, letter case doesn't matter, and further
@@ -115,14 +121,79 @@ ones is refused as a conflict.
 A name may be singular or plural, and one that ends in -re may end in -er. Letter case doesn't
 matter. A unit may be in brackets, or have a comma, a colon, a semicolon or a full stop after it.
 
-**Only a listed word at the start of a description is a unit.** So `2 tonnes` and `2 Steel, kg` have
+**In a description, only a listed word at the start is a unit.** So `2 tonnes` and `2 Steel, kg` have
 none, and are added to any other quantity of their part. A description such as `M3 x 10` or
 `Foot, rubber` is taken to begin with one, and putting `pcs` first avoids that.
 
+## Tables
+A spreadsheet's export is read if you say that it's a table. It has to be UTF-8 too. This is
+samples/wheels.csv:
+```text
+Acme Cycles,,,,,
+Item,Level,Part No.,Description,Qty,UOM
+,0,BIKE,Touring bicycle,1,EA
+10,1,WHEEL,"Wheel, 26"" road",2,EA
+10,2,SPOKE,Spoke,72,EA
+20,1,KIT,Spares kit,1,EA
+10,2,WHEEL,,1,
+10,3,SPOKE,,36,pcs
+20,2,DIN 933,M6 x 20 bolt,1,BOX
+```
+`out/planner abbreviate samples/wheels.csv --table` writes it as a plain report:
+```text
+Quantities: per parent
+BIKE  1  EA Touring bicycle
+.WHEEL  2  EA Wheel, 26" road
+..SPOKE  36  EA Spoke
+.KIT  1  EA Spares kit
+..WHEEL  1  see above
+.."DIN 933"  1  BOX M6 x 20 bolt
+```
+**Cells** are separated by tabs, commas or semicolons, and the heading shows which. Spaces round a
+cell are dropped. A cell that begins with a double quote runs to its closing quote, and may hold
+separators, line ends and doubled quotes. A problem names a row by its first line in the file.
+
+**The heading** is the first line that names a part, a quantity, and a level or an outline. Names are
+whole cells, in any order and letter case, and a last full stop doesn't matter. Other columns are
+ignored, and two for one purpose are refused.
+
+| Column | Its names | Its cells |
+|-|-|-|
+| Level | `Level`, `Lvl` | A number such as `2`, `02` or `..2`. |
+| Outline, if there's no level | `Item`, `Item No.` | Numbers from 1 up, joined by dots. `3` is at the top level. `2.1` goes inside `2`, which has to be the nearest row above with fewer numbers. |
+| Part | `Part`, `Part No.`, `Part Number`, `Component` | The whole cell, such as `DIN 933`. It can't be empty, begin with a dot or hold a line end. |
+| Quantity | `Qty`, `Quantity` | One quantity, and nothing else. |
+| Description, optional | `Description` | Any text. "See above" counts here. |
+| Unit, optional | `Unit`, `UOM` | A listed unit, or any other text, such as `BOX`, which is a unit of its own in any letter case. If it's empty, the description gives the unit. |
+
+A row's description is its unit cell and then its description cell. A plain report only knows the
+listed units, so once a list is rewritten, `BOX` is just the first word of a description.
+
+Lines above the heading are skipped, but `Quantities: per parent` or `Quantities: total` counts if
+it's a row's only filled cell. Below it, empty rows, copies of the heading and rows with only a page
+line are skipped. Any other row has to be well quoted, and have as many cells as the heading.
+
+You may give a supplier's own name for any of those columns, which replaces its usual names and has
+to be in the heading. You may also say that the table has decimal commas. Then `0,5` is a half, and a
+quantity with a full stop is refused. samples/rahmen.csv needs both, and each of these options
+implies `--table`:
+```sh
+out/planner expand samples/rahmen.csv --decimal-commas --outline-column Pos \
+  --part-column Sachnummer --quantity-column Menge --description-column Benennung --unit-column ME
+```
+There's a `--level-column` too. In C++, those are the options:
+```cpp
+parts::TableOptions options;
+options.has_decimal_commas = true;
+options.names.level = "Stufe";
+options.names.quantity = "Menge";
+auto list = parts::PartsList::from_table("Stufe;Menge;Part\n0;1;A\n1;0,5;GLUE\n", options);
+```
+
 ## What's proved
-These hold for every call that returns. They start from the report's *rows*, which are its lines once
-each one's level, part number, quantity and "see above" have been read. They end at what the exports
-in parts.stet return.
+These hold for every call that returns. They start from the *rows* of a plain report or a table, once
+each one's level, part number, quantity, unit and "see above" have been read. They end at what the
+exports in parts.stet return.
 
 - **Arithmetic.** Adding, multiplying and dividing quantities is exact, and so is turning a quantity
   per parent into a total and back. An amount's `fraction` is exact, and is only missing if it
@@ -141,7 +212,7 @@ in parts.stet return.
   rule out both, you're told that for each. No other line is named (core/conflict.stet).
 - **Other refusals.** Rows are only refused for an undefined part, 0 of an assembly, contents under
   "see above" or a part with two units if they have that problem. A part with two units is always
-  refused. Recognizing a unit is only tested.
+  refused. Recognizing a row's unit, in its description or its unit cell, is only tested.
 - **Writing.** A report has the top-level parts, and all of an assembly's components at every use if
   it's expanded. If it's abbreviated, it has them at the first use alone, and each later one says
   "see above". Every line has the right level, and the exact quantity for the convention, and the
@@ -172,10 +243,15 @@ all that cover:
   that a part called Page or Sheet survives rewriting.
 - That each listed spelling is taken for its own unit, and that punctuation hides neither a unit nor
   "see above" (tests/wording.tests).
-- That headings in another order and levels such as `1.2` are refused, and not misread
-  (tests/layout.tests).
+- That a plain report's headings in another order or with a misplaced `UOM`, and its levels such as
+  `1.2`, are refused and not misread (tests/layout.tests, core/outline.tests).
 - That a number after a quantity is refused unless wide gaps set the quantity apart
   (tests/gaps.tests).
+- Reading a table as rows: its cells, heading, titles, levels, outline numbers and units
+  (tests/table.tests).
+- That a table gives the same answer or problem as a plain report of the same rows, whatever its
+  separator, column order or ignored columns, and that whatever is read from one can be rewritten.
+  tests/export.tests generates such tables.
 - The order of parts and components, each part's description and `line`, the lines of the other
   problems, and every message.
 - That 0 of an assembly on a line other than its definition is always refused, and that `write` only
