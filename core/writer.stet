@@ -148,6 +148,8 @@ pub fn write_report(structure: Structure, options: WriteOptions) -> Text fails P
     text = part_line(options.levels.mark(level), part.number, quantity, remark)
     add_line(edit report, text.trim_end(), options.max_bytes)
     spec line = Line { component, level, under, quantity, says_see_above, text: text.trim_end() }
+
+    // The new line has the right place, quantity and text, so all the lines so far are still right.
     prove may_follow(lines, line, structure, options)
 
     if not says_see_above and not part.components.is_empty() {
