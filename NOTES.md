@@ -1,11 +1,10 @@
 # Notes
 
 ## Open questions
-- **Should `Unit` in a plain heading be refused as `UOM` is?** You named only `UOM`, and `Unit` also
-  begins `Unit Price`. So under `Part Qty Description Unit`, a plain report's units are still missed.
-- **Should a rewritten report keep a unit such as `BOX` as a unit?** It's written at the start of the
-  description, where a plain report only knows the listed units. The totals read back the same, but a
-  line in `ROLL` that someone adds to that report later is added to the boxes.
+- **What should leaving out zeros do to an assembly that holds nothing else?** With nothing under it,
+  `KIT 1` would read back as a basic part to be ordered, and a list of only zeros wouldn't read back
+  at all. Rules 1 and 11 forbid both, so those zeros are still written. The assembly could be left
+  out too, but its own line isn't 0, and its parent might then be empty in turn.
 
 ## Rules that must always hold
 1. However a list is rewritten, I need exactly as much of every basic part as before. Nothing is
@@ -28,6 +27,9 @@
 12. A table that's accepted gives the same assemblies and totals as a plain report of the same rows,
     whatever its separator, column order or ignored columns.
 13. Whatever is read from a table can be rewritten.
+14. Unless I ask for zeros to be left out, they're written like any other line.
+15. When zeros are left out, the lines that are written keep their order, levels, quantities and
+    descriptions. The list itself still has its zeros.
 
 ## Other rules
 - One report has one convention. A report that fits neither convention throughout is refused.
@@ -43,11 +45,14 @@
   no definition, or if the line has contents too. Any punctuation may touch its two words, and text
   after them is dropped.
 - A basic part may have a quantity of 0. An assembly may not.
+- When zeros are left out, an assembly that has only zeros keeps all of them, and so does a top level
+  that has only zeros. A part whose lines are all left out counts as 0 in rules 1 and 11.
 - A part keeps one description, which is that of its first row with a unit, or else the first.
   Comments, headings and page lines aren't written back.
 - A plain heading has to name the level if there is one, then the part, and then the quantity. One
   that may have the level or the part later, such as `Part Qty Level` or `Item Qty Part`, is refused.
-  One with the word `UOM` anywhere but straight after the quantity is a bad line.
+  One with the word `UOM` anywhere but straight after the quantity is a bad line. The same goes for
+  `Unit`, unless the next word is `Price` or `Cost`. Letter case and a last full stop don't matter.
 - A page line's N and M are whole words, so `Page 2.5`, `Page 2,` and `Sheet 2 of 3mm` aren't page
   lines.
 - A level may not jump by more than one, or be lower than the first part's.
