@@ -93,8 +93,8 @@ of DIN. A word such as `12mm` or `500,5` couldn't be a quantity, and just begins
 Blank lines, rules of `-` or `=`, headings such as `Level Part Qty Description`, and comments that
 begin with `#` and a space are skipped. Before its parts, a report may say `Quantities: per parent`
 or `Quantities: total`, as every report that the library writes does. A heading may only have `UOM`
-straight after the quantity, since units in any other column would be missed. NOTES.md has the finer
-rules.
+or `Unit` straight after the quantity, since units in any other column would be missed. `Unit Price`
+and `Unit Cost` may come later. NOTES.md has the finer rules.
 
 A *page line* has no level dots or number, and begins, after any spaces, with the words `Page N`,
 `Page N/M` or `Sheet N of M`. N and M are runs of digits, letter case doesn't matter, and further
@@ -243,8 +243,8 @@ all that cover:
   that a part called Page or Sheet survives rewriting.
 - That each listed spelling is taken for its own unit, and that punctuation hides neither a unit nor
   "see above" (tests/wording.tests).
-- That a plain report's headings in another order or with a misplaced `UOM`, and its levels such as
-  `1.2`, are refused and not misread (tests/layout.tests, core/outline.tests).
+- That a plain report's headings in another order or with a misplaced `UOM` or `Unit`, and its levels
+  such as `1.2`, are refused and not misread (tests/layout.tests, core/outline.tests).
 - That a number after a quantity is refused unless wide gaps set the quantity apart
   (tests/gaps.tests).
 - Reading a table as rows: its cells, heading, titles, levels, outline numbers and units

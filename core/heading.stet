@@ -7,16 +7,24 @@ import ./problem { Problem }
 pub fn is_heading(text: Str, line: Int) -> Bool fails Problem {
   // Nearly every line is ruled out by its first word, so the rest is only split if it's needed.
   first = plain(text.cut(' ').0)
-  if not names_level(first) and not names_identifier(first) and first != "uom" { return false }
+  if not names_level(first) and not names_identifier(first) and first is not "uom" | "unit" {
+    return false
+  }
 
   words = text.words().map(plain)
-  if not are_in_order(words.filter(word => word != "uom")) { return false }
+  var others = List<Text>()
+  for at, word in words {
+    if not names_unit(words, at) { others.push(word) }
+  }
+
+  if not are_in_order(others) { return false }
 
   // A unit is only seen at the start of a description, so any other would be missed.
   quantity = words.find_where(word => names_quantity(word)) else panic("a heading has a quantity")
   for at, word in words {
-    if word == "uom" and at != quantity + 1 {
-      explanation = "put UOM straight after the quantity, or read the report as a table"
+    if names_unit(words, at) and at != quantity + 1 {
+      name = if word == "uom" { "UOM" } else { "Unit" }
+      explanation = "put {name} straight after the quantity, or read the report as a table"
       fail Problem(:bad_line, [line], explanation)
     }
   }
@@ -45,6 +53,11 @@ fn names_level(word: Str) -> Bool { word is "level" | "lvl" }
 fn names_identifier(word: Str) -> Bool { word is "part" | "item" | "component" }
 
 fn names_quantity(word: Str) -> Bool { word is "qty" | "quantity" }
+
+// `Unit Price` and `Unit Cost` are columns of money.
+fn names_unit(words: [Text], at: Size) -> Bool {
+  words[at] == "uom" or (words[at] == "unit" and words.get(at + 1) is not some("price" | "cost"))
+}
 
 fn names_part(word: Str) -> Bool {
   word.starts_with("part") or word.starts_with("component") or word is "p/n" | "pn"

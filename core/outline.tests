@@ -98,6 +98,42 @@ test "UOM is an ordinary word on a line that isn't a heading" {
   expect nesting("UOM 1\nPart 2 Qty per UOM\n# Part Qty Description UOM") == "UOM, Part"
 }
 
+test "a heading may have Unit straight after the quantity, or before Price or Cost" {
+  sound = each(
+    "Level Part Qty Unit Description",
+    "Part No. Quantity UNIT. of measure",
+    "Part Qty Unit Price Description",
+    "Part Qty UOM Description Unit. COST. Unit Price",
+  )
+  expect nesting("{sound}\n0 A 1\n{sound}\n1 B 2") == "A, B in A"
+}
+
+test "a heading may have Unit nowhere else" {
+  heading = each(
+    "Level\tPart\tQty\tDescription\tUnit",
+    "Part No. Qty Description unit. Weight",
+    "Part Qty Unit Description Unit",
+    "Part Qty UOM Unit",
+    "Part Qty Description Price Unit",
+    "Part Qty Description Unit Unit Price",
+    "Part Qty Unit Price Unit",
+    "Level Part Unit Qty",
+    "Unit Level Part Qty",
+  )
+  expect nesting("{heading}\n0 A 1").starts_with("bad_line: line 1: put Unit straight after")
+  expect nesting("0 A 1\n{heading}\n1 B 2").starts_with("bad_line: line 2: put Unit straight after")
+}
+
+test "Price or Cost doesn't excuse UOM, or a column that comes before the quantity" {
+  heading = each("Part Qty Description UOM Price", "Part Unit Cost Qty", "Unit Price Part Qty")
+  expect nesting("{heading}\n0 A 1").starts_with("bad_line: line 1: ")
+}
+
+test "Unit is an ordinary word on a line that isn't a heading" {
+  expect nesting("Unit 1 Part Qty\nPart 2 Qty per unit\n# Part Qty Description Unit")
+    == "Unit, Part"
+}
+
 test "a report with no parts is refused" {
   expect nesting(each("", "\n\n", "# Nothing yet")) == "empty: the report lists no parts"
 }
