@@ -147,26 +147,43 @@ export fn PartsList.totals(self) -> List<Item> {
 // Returns the list as a report, whose first line states its convention.
 export fn PartsList.write(self, options: WriteOptions) -> Text fails Problem {
   claim if succeeds {
-    @has_same_totals_as(result) and result.size <= options.max_bytes
+    @has_same_totals_as(result, options.omits_zeros) and result.size <= options.max_bytes
   }
 
   claim if succeeds { writer.is_report_of(result, @reading.structure, options) }
 
   // Orders are placed from this report, so it's read back before anyone sees it.
   report = writer.write_report(@reading.structure, options)
-  if not @has_same_totals_as(report) { panic("a rewritten report has different totals") }
+  if not @has_same_totals_as(report, options.omits_zeros) {
+    panic("a rewritten report has different totals")
+  }
+
   report
 }
 
-fn PartsList.has_same_totals_as(self, report: Str) -> Bool {
+// With `omits_zeros`, a part whose total is 0 is as good as one that isn't there.
+fn PartsList.has_same_totals_as(self, report: Str, omits_zeros: Bool = false) -> Bool {
   claim if result {
     read_report(report, none) returns rewritten and any needs: List<structures.Need> {
-      @reading.structure.has_totals(needs) and rewritten.reading.structure.has_totals(needs)
+      @reading.structure.has_totals(needs) and any found: List<structures.Need> {
+        rewritten.reading.structure.has_totals(found)
+          and if omits_zeros { above_zero(found) == above_zero(needs) } else { found == needs }
+      }
     }
   }
 
   other = read_report(report, none) catch _ { return false }
-  other.reading.structure.totals() == @reading.structure.totals()
+  var after = other.reading.structure.totals(), before = @reading.structure.totals()
+  if omits_zeros {
+    after.retain(need => not need.quantity.is_zero())
+    before.retain(need => not need.quantity.is_zero())
+  }
+
+  after == before
+}
+
+spec fn above_zero(needs: [structures.Need]) -> [structures.Need] {
+  needs.filter(need => need.quantity.numerator.value() > 0)
 }
 
 spec fn PartsList.are_items(self, items: [Item], components: [structures.Component]) -> Bool {

@@ -104,6 +104,15 @@ test "the check on a rewritten report rejects other totals, and text that needs 
   expect not list.has_same_totals_as(each("X 6", "Y 12", "X 12\nY 1", "W 2\n.X 6", ""))
 }
 
+test "that check lets a total of 0 be missing if zeros are left out, and nothing else" {
+  list = read_report("W 1\n.X 6\n.Y 0", none)
+  expect not list.has_same_totals_as("X 6")
+  expect list.has_same_totals_as(each("X 6", "X 6\nY 0"), omits_zeros: true)
+
+  wrong = each("X 5", "X 0", "Y 0", "X 6\nY 1", "X 6\nW 1", "")
+  expect not list.has_same_totals_as(wrong, omits_zeros: true)
+}
+
 test "a page line doesn't take in the parts below it" {
   list = read_report("BIKE 1\n.WHEEL 2\n..RIM 1\nPage 2 of 3\n.SEAT 1", :per_parent)
   expect listed(list.totals()) == "2 RIM, 1 SEAT"

@@ -73,6 +73,41 @@ fn components_of(contents: Contents, parent: Quantity, convention: Convention) -
   })
 }
 
+// Returns the same parts, without the components whose quantity is 0. An assembly or a top level
+// that has only zeros keeps them, or it would read back as a basic part or as an empty report.
+pub fn Structure.without_zeros(self) -> Structure {
+  claim result.is_without_zeros(self)
+
+  parts = @parts.map(part => Part { ..part, components: drop_zeros(part.components) })
+  Structure { parts, top_level: drop_zeros(@top_level), bottom_up: @bottom_up }
+}
+
+fn drop_zeros(components: [Component]) -> List<Component> {
+  claim are_without_zeros(result, components)
+
+  needed = components.filter(component => not component.quantity.is_zero())
+  if needed.is_empty() { components } else { needed }
+}
+
+pub spec fn Structure.is_without_zeros(self, whole: Structure) -> Bool {
+  opaque
+  are_without_zeros(@top_level, whole.top_level)
+    and @parts.size == whole.parts.size
+    and every id, part in whole.parts {
+      @parts[id].number == part.number
+        and @parts[id].description == part.description
+        and are_without_zeros(@parts[id].components, part.components)
+    }
+}
+
+spec fn are_without_zeros(kept: [Component], all: [Component]) -> Bool {
+  if every component in all { component.quantity.numerator.value() == 0 } {
+    kept == all
+  } else {
+    kept == all.filter(component => component.quantity.numerator.value() > 0)
+  }
+}
+
 pub data Need { number: Text, quantity: Quantity }
 
 // How much of `part` there is in these components, at any depth. That's the sum, over every use of

@@ -19,7 +19,14 @@ pub type Form =
 
 // A few hundred abbreviated lines can expand to more than any machine holds, so `max_bytes` is the
 // longest report to write.
-pub data WriteOptions { form: Form, convention: Convention, levels: LevelStyle, max_bytes: Size }
+pub data WriteOptions {
+  form: Form,
+  convention: Convention,
+  levels: LevelStyle,
+  max_bytes: Size,
+  // Leaves out the lines whose quantity is 0, unless their assembly or top level has no others.
+  omits_zeros: Bool = false,
+}
 
 // A part's line in a written report. `under` is the position of its parent's line, or else -1.
 pub spec data Line {
@@ -31,9 +38,20 @@ pub spec data Line {
   text: Text,
 }
 
+// Whether the report has all of the structure, apart from any zeros that the options leave out.
+pub spec fn is_report_of(report: Str, structure: Structure, options: WriteOptions) -> Bool {
+  if options.omits_zeros {
+    any shown: Structure {
+      shown.is_without_zeros(structure) and has_all_of(report, shown, options)
+    }
+  } else {
+    has_all_of(report, structure, options)
+  }
+}
+
 // Whether the report is the structure's lines, in this form, after the line that states its
 // convention.
-pub spec fn is_report_of(report: Str, structure: Structure, options: WriteOptions) -> Bool {
+spec fn has_all_of(report: Str, structure: Structure, options: WriteOptions) -> Bool {
   opaque
   any lines: List<Line> {
     report == options.convention.declaration() + "\n" + text_of(lines)
@@ -120,6 +138,17 @@ data Pending { component: Component, level: Size, parent: Quantity, under: Proof
 pub fn write_report(structure: Structure, options: WriteOptions) -> Text fails Problem {
   claim if succeeds { result.size <= options.max_bytes }
   claim if succeeds { is_report_of(result, structure, options) }
+  claim if fails problem { problem.kind is :too_large }
+
+  // The zeros are dropped once, beforehand. Skipping them at every use of an assembly would take
+  // time that `max_bytes` doesn't limit.
+  if options.omits_zeros { return write_all(structure.without_zeros(), options) }
+  write_all(structure, options)
+}
+
+fn write_all(structure: Structure, options: WriteOptions) -> Text fails Problem {
+  claim if succeeds { result.size <= options.max_bytes }
+  claim if succeeds { has_all_of(result, structure, options) }
   claim if fails problem { problem.kind is :too_large }
 
   var report = "", is_listed = List.filled(structure.parts.size, false)
