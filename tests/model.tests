@@ -1,7 +1,7 @@
 // Makes up products, prints them as a supplier would, and compares what the library reads with the
 // product itself.
 
-import ../parts { Convention, Item, PartsList, Problem, read_report }
+import ../parts { Convention, Item, PartsList, Problem, WriteOptions, read_report }
 import ./judge { Fault, judge }
 import ./number { whole }
 import ./product { Flaws, Line, Product, Sketch, Style, Use, printed, with_flaws }
@@ -171,6 +171,10 @@ test "whatever can be read can be rewritten, and keeps its parts" (rows: OddRows
 
   list = read_report(report, :total) catch _ { return }
   expect summary(read_report(list.write(to.options()), none)) == summary(list)
+
+  shorter = list.write(WriteOptions { ..to.options(), omits_zeros: true })
+  expect read_report(shorter, none).totals().filter(item => item.amount.text != "0")
+    == list.totals().filter(item => item.amount.text != "0")
 }
 
 fn summary(list: PartsList) -> List<(Text, Text, List<Text>)> {

@@ -51,6 +51,20 @@ fn Sketch.uses_among(self, measures: Measures, first: Int) -> List<Use> {
   uses
 }
 
+// Bit n of `masks[part]` makes part n's quantity 0 in that part, if it's basic. The last mask is
+// for the top level.
+pub fn Product.with_zeros(self, masks: [u8]) -> Product {
+  contents = Map.of(@contents.keys(), part => (part, @zeroed(@contents[part], masks[part])))
+  Product { top_level: @zeroed(@top_level, masks[part_count]), contents }
+}
+
+fn Product.zeroed(self, uses: [Use], mask: u8) -> List<Use> {
+  uses.map(use => {
+    is_zero = @contents[use.part].is_empty() and (mask >> use.part) & 1 == 1
+    Use { part: use.part, quantity: if is_zero { whole(0) } else { use.quantity } }
+  })
+}
+
 // Adds up a basic part's lines in the expanded report of totals.
 pub fn Product.totals(self) -> List<Text> {
   var totals = Map<Int, Number>()
@@ -98,6 +112,19 @@ fn Product.add_lines(self, edit lines: List<Line>, line: Line, style: Style) {
     quantity = use.quantity.times(if style.convention is :total { line.quantity } else { whole(1) })
     @add_lines(edit lines, Line { level: line.level + 1, part: use.part, quantity }, style)
   }
+}
+
+// Strikes out each line of 0, unless that would leave nothing in its assembly or at the top level.
+pub fn without_zeros(lines: [Line]) -> List<Line> {
+  parents = List.filled_by(lines.size, at => {
+    lines[..at].find_last_where(above => above.level < lines[at].level)
+  })
+
+  positions = List.filled_by(lines.size, at => Int(at))
+  needed = positions.filter(at => lines[at].quantity != whole(0))
+  positions
+    .filter(at => needed.has(at) or not needed.any(other => parents[other] == parents[at]))
+    .map(at => lines[at])
 }
 
 // Returns the lines of a sound but untidy report. Each listing has its own order, a part may take

@@ -4,6 +4,7 @@ import ../parts {
   Convention, Form, LevelStyle, PartsList, Problem, TableOptions, WriteOptions, read_report,
   read_table,
 }
+import ./product { Sketch, Style, printed, without_zeros }
 
 const no_zeros = WriteOptions {
   form: :abbreviated,
@@ -110,4 +111,24 @@ test "an assembly that has only zeros keeps them, so that it isn't ordered as a 
 test "a list that has only zeros keeps them, so that it reads back" {
   expect list_of("X 0\nY 0").write(no_zeros) == "Quantities: per parent\nX  0\nY  0\n"
   expect list_of("X 0\nA 1\n.Y 0").write(no_zeros) == "Quantities: per parent\nA  1\n.Y  0\n"
+}
+
+test "a report without zeros is the whole one with those lines struck out, and needs as much" (
+  sketch: Sketch,
+  masks: [u8; 7],
+  from: Style,
+  to: Style,
+) {
+  product = sketch.product().with_zeros(masks)
+  list = read_report(printed(product.lines(from), from), from.convention)
+  expect list.write(to.options()).cut('\n').1 == printed(product.lines(to), to)
+
+  options = WriteOptions { ..to.options(), omits_zeros: true }
+  report = list.write(options)
+  expect report.cut('\n').1 == printed(without_zeros(product.lines(to)), to)
+  expect list.write(WriteOptions { ..options, max_bytes: report.size }) == report
+
+  needed = read_report(report, none).totals().map(item => "{item.amount.text} {item.number}")
+  expect needed.filter(total => not total.starts_with("0 "))
+    == product.totals().filter(total => not total.starts_with("0 "))
 }
