@@ -42,6 +42,15 @@ awk 'BEGIN {
 if "$planner" expand "$work/doubling" 2>"$work/error"; then exit 1; fi
 grep -q "longer than max_bytes" "$work/error"
 
+# 100,000 uses of an assembly that has 100,000 zeros, which mustn't be looked at for each use.
+awk 'BEGIN {
+  print "W 1\n.X 1"
+  for (n = 0; n < 100000; n++) print ".Z" n, 0
+  for (n = 1; n < 100000; n++) print "A" n " 1\n.W 1 see above"
+}' >"$work/zeros"
+"$planner" expand "$work/zeros" --omit-zeros >"$work/rewritten"
+[ "$(wc -l <"$work/rewritten")" -eq 300000 ]
+
 # The million lines as a table, with an outline and a cell that takes two lines.
 awk 'BEGIN {
   print "Qty;Description;Part;Item;Unit\n1;;TOP;1;"

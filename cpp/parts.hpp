@@ -42,6 +42,8 @@ struct WriteOptions {
   LevelStyle levels = LevelStyle::dots;
   // The longest report to write. A few hundred lines can expand to more than any machine holds.
   std::size_t max_bytes = 64 << 20;
+  // Leaves out the lines whose quantity is 0, unless their assembly or top level has no others.
+  bool omits_zeros = false;
 };
 
 // A supplier's own names for columns, in UTF-8. Each replaces the usual ones, and has to be in the
@@ -225,6 +227,7 @@ class PartsList {
     wanted.levels = parts_LevelStyle(options.levels);
     // The library's sizes end at 2^56, and SIZE_MAX is a natural way to ask for no limit.
     wanted.max_bytes = std::min<std::uint64_t>(options.max_bytes, std::uint64_t{1} << 56);
+    wanted.omits_zeros = options.omits_zeros;
 
     detail::Heap heap(max_memory_);
     auto result = heap.call<parts_TextOrProblem>(parts_try_PartsList_write, &list_, &wanted);

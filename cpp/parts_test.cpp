@@ -134,6 +134,17 @@ static void writes_the_list_back() {
   EXPECT(thrown_by<parts::Problem>([&] { list.write(options); }).kind == ProblemKind::too_large);
 }
 
+static void leaves_out_zeros_if_asked() {
+  PartsList list("A 1\n.B 0\n.C 0.001\n.B 2\n.D 0\n");
+  parts::WriteOptions options;
+  options.max_bytes = 44;
+  EXPECT(thrown_by<parts::Problem>([&] { list.write(options); }).kind == ProblemKind::too_large);
+
+  options.omits_zeros = true;
+  EXPECT(list.write(options) == "Quantities: per parent\nA  1\n.B  2\n.C  0.001\n");
+  EXPECT(listed(list.totals()) == "2 B;0.001 C;0 D;");
+}
+
 static void a_list_outlives_its_report_and_its_copies() {
   std::optional<PartsList> original(std::string{cart});
   PartsList copy = *original;
@@ -206,6 +217,7 @@ int main() {
   problems_have_their_lines();
   reads_a_table();
   writes_the_list_back();
+  leaves_out_zeros_if_asked();
   a_list_outlives_its_report_and_its_copies();
   running_out_of_memory_loses_nothing();
   writing_keeps_to_max_memory();

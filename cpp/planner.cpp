@@ -15,6 +15,7 @@ const char *const usage =
     "  --total         FILE's quantities are totals\n"
     "  --write-totals  write totals, and not quantities per parent\n"
     "  --numbers       write level numbers, and not dots\n"
+    "  --omit-zeros    leave out the lines whose quantity is 0\n"
     "  --table         FILE is a table, with tabs, commas or semicolons between its cells\n"
     "Each of these also says that FILE is a table:\n"
     "  --decimal-commas    0,5 is a half\n"
@@ -53,6 +54,7 @@ std::optional<Request> parse_arguments(const std::vector<std::string> &words) {
     else if (*word == "--total" && !request.chosen) request.chosen = parts::Convention::total;
     else if (*word == "--write-totals") request.options.convention = parts::Convention::total;
     else if (*word == "--numbers") request.options.levels = parts::LevelStyle::numbers;
+    else if (*word == "--omit-zeros") request.options.omits_zeros = true;
     else if (*word == "--table") request.is_table = true;
     else if (*word == "--decimal-commas") request.is_table = request.table.has_decimal_commas = true;
     else {

@@ -29,6 +29,13 @@ expect 0 'NUT\t25\n' totals samples/trailer.txt --total
 expect 0 'Quantities: total\n0  TRAILER  1\n1  AXLE  2\n2  WHEEL  4\n3  NUT  20\n1  WHEEL  1\n2  NUT  5\n' \
   expand samples/trailer.txt --total --write-totals --numbers
 
+printf 'DRAWING 0\nA 1\n.B 0\n.C 2\n' >"$work/zeros"
+expect 0 'Quantities: per parent\nDRAWING  0\nA  1\n.B  0\n.C  2\n' abbreviate "$work/zeros"
+expect 0 'Quantities: per parent\nA  1\n.C  2\n' abbreviate "$work/zeros" --omit-zeros
+expect 0 'Quantities: total\n0  A  1\n1  C  2\n' \
+  expand "$work/zeros" --omit-zeros --write-totals --numbers
+expect 0 'B\t0\nC\t2\nDRAWING\t0\n' totals "$work/zeros" --omit-zeros
+
 printf 'A 1\n.B 1\n..A 1\n' >"$work/cycle"
 expect 1 "$work/cycle: lines 1, 2, 3: A contains itself: A > B > A\n" totals "$work/cycle"
 expect 1 "$work/missing: can't open it\n" totals "$work/missing"
