@@ -78,6 +78,15 @@ fn components_of(contents: Contents, parent: Quantity, convention: Convention) -
 pub fn Structure.without_zeros(self) -> Structure {
   claim result.is_without_zeros(self)
 
+  // Nothing becomes empty, and just as much of every part is needed.
+  claim result.top_level.is_empty() == @top_level.is_empty()
+  claim every id in 0..@parts.size { result.inside(id).is_empty() == @inside(id).is_empty() }
+  claim every id in 0..@parts.size {
+    result.amount_in(result.top_level, id) == @amount_in(@top_level, id)
+  } by {
+    @zeros_add_nothing(result, @top_level, id)
+  }
+
   parts = @parts.map(part => Part { ..part, components: drop_zeros(part.components) })
   Structure { parts, top_level: drop_zeros(@top_level), bottom_up: @bottom_up }
 }
@@ -104,8 +113,12 @@ spec fn are_without_zeros(kept: [Component], all: [Component]) -> Bool {
   if every component in all { component.quantity.numerator.value() == 0 } {
     kept == all
   } else {
-    kept == all.filter(component => component.quantity.numerator.value() > 0)
+    kept == above_zero(all)
   }
+}
+
+spec fn above_zero(components: [Component]) -> [Component] {
+  components.filter(component => component.quantity.numerator.value() > 0)
 }
 
 pub data Need { number: Text, quantity: Quantity }

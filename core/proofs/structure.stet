@@ -203,3 +203,27 @@ proof fn Structure.after_turn(
     @owed_after_adding(cleared, before, id, before[id].value(), part)
   }
 }
+
+// Components hold as much of a part in `shown` as they do here, with or without their zeros.
+proof fn Structure.zeros_add_nothing(self, shown: Structure, components: [Component], part: Int) {
+  require shown.is_without_zeros(self)
+  decreases (height(@bottom_up, components), components.size)
+  claim shown.amount_in(components, part) == @amount_in(components, part)
+  claim shown.amount_in(above_zero(components), part) == @amount_in(components, part)
+
+  if components.last() is some(last) {
+    rest = components[..components.size - 1]
+    @zeros_add_nothing(shown, rest, part)
+    @zeros_add_nothing(shown, @inside(last.part), part)
+    prove shown.amount_in_one(last.part, part) == @amount_in_one(last.part, part)
+    if last.quantity.numerator.value() == 0 {
+      ratio.equal_ratios(0, last.quantity.denominator.value(), 0, 1)
+      prove last.quantity.value() == Ratio.zero()
+      ratio.zero_and_one(@amount_in_one(last.part, part))
+      ratio.zero_and_one(@amount_in(rest, part))
+      prove above_zero(components) == above_zero(rest)
+    } else {
+      prove above_zero(components) == above_zero(rest) + [last]
+    }
+  }
+}
