@@ -222,8 +222,6 @@ proof fn Structure.zeros_add_nothing(self, shown: Structure, components: [Compon
       ratio.zero_and_one(@amount_in_one(last.part, part))
       ratio.zero_and_one(@amount_in(rest, part))
       prove above_zero(components) == above_zero(rest)
-    } else {
-      prove above_zero(components) == above_zero(rest) + [last]
     }
   }
 }
