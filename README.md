@@ -32,6 +32,11 @@ BIKE  1  Touring bicycle
 Nothing in samples/trailer.txt shows its convention, so without `--total` or `--per-parent` you're
 asked to choose.
 
+`--omit-zeros`, which is `WriteOptions::omits_zeros` in C++, leaves out the lines whose quantity is 0
+once a part's lines in one assembly have been added up. The list's assemblies and totals still show
+them. **An assembly that has only zeros keeps them,** since it would otherwise read back as a basic
+part to be ordered. So does a top level that has only zeros, since an empty report can't be read.
+
 ## Call it
 Include cpp/parts.hpp, which documents each call, and link as above.
 ```cpp
@@ -217,6 +222,9 @@ exports in parts.stet return.
   it's expanded. If it's abbreviated, it has them at the first use alone, and each later one says
   "see above". Every line has the right level, and the exact quantity for the convention, and the
   report is within `max_bytes` (core/writer.stet). How a line is spelled is only tested.
+- **Leaving out zeros.** If you ask for it, all of that holds of the components that aren't 0, in the
+  same order, or of all of them where an assembly or the top level has only zeros. So neither is
+  left empty, and as much of every part is needed as before (core/structure.stet).
 
 The function that finds each row's parent is proved to pick the nearest row above with a lower
 level. Reading those levels, and storing its answer in the rows, are only tested.
@@ -224,7 +232,8 @@ level. Reading those levels, and storing its answer in the rows, are only tested
 ## What's checked at run time
 If one of these checks fails, the call throws, and returns nothing.
 - Every report that's written is read back before it's returned, and has to have the same total of
-  every basic part. Both sets of totals are the proved ones.
+  every basic part. If zeros are left out, a part whose total is 0 may be missing. Both sets of totals
+  are the proved ones.
 - A cycle is found by Stet's graph library, and each of its links is then looked up in the report.
   Given that check, it's proved that the problem names the two lines of each link, and no line that
   isn't on the cycle (core/cycle.stet).
@@ -252,6 +261,8 @@ all that cover:
 - That a table gives the same answer or problem as a plain report of the same rows, whatever its
   separator, column order or ignored columns, and that whatever is read from one can be rewritten.
   tests/export.tests generates such tables.
+- That leaving out zeros gives the text of the whole report with just those lines struck out
+  (tests/zeros.tests).
 - The order of parts and components, each part's description and `line`, the lines of the other
   problems, and every message.
 - That 0 of an assembly on a line other than its definition is always refused, and that `write` only
