@@ -196,38 +196,43 @@ auto list = parts::PartsList::from_table("Stufe;Menge;Part\n0;1;A\n1;0,5;GLUE\n"
 ```
 
 ## What's proved
-These hold for every call that returns. They start from the *rows* of a plain report or a table, once
-each one's level, part number, quantity, unit and "see above" have been read. They end at what the
-exports in parts.stet return.
+The proofs start from a report's *rows*. **Reading the text as rows is only tested:** which lines are
+skipped, any `Quantities:` line, and each row's level, part number, quantity, unit and "see above".
+So a misread line can still give a wrong total. Given the levels, it's proved that a row's parent is
+the nearest row above with a lower level, though storing that in the row is only tested.
+
+The rules below hold for every call that ends in an answer or a `Problem`. They're about exact values.
+Spelling those as text, in a written line or an amount's `text`, is only tested, and so is the C++
+interface. A *listing* is one place where a report shows what's in an assembly.
 
 - **Arithmetic.** Adding, multiplying and dividing quantities is exact, and so is turning a quantity
   per parent into a total and back. An amount's `fraction` is exact, and is only missing if it
   doesn't fit.
-- **Assemblies.** You get each of the report's parts once, and no assembly contains itself. The top
-  level, and every listing of every assembly, has just the parts and quantities that you're given,
-  under the convention that you're told. If you're told none, that's so under both. The convention
-  is never the opposite of what you chose or the report states (core/fidelity.stet).
+- **Assemblies.** You get each of the report's parts once, and no assembly contains itself. The parts
+  and quantities that you get match the report's top level and every listing, under the convention
+  that `convention()` gives, or under both if it gives none. That's never the opposite of what you
+  chose or the report states (core/fidelity.stet).
 - **Totals.** They have each basic part once, in order of part number. Each is the sum, over every
   use of the part, of the quantities multiplied down from the top (core/structure.stet).
 - **The choice.** If the rows have no other problem, you're asked to choose exactly when neither you
-  nor the report has chosen, both conventions fit, and they give different assemblies. Otherwise, if
-  an allowed convention fits, you get its answer (core/choice.stet).
+  nor the report has chosen, both conventions fit, and they give different assemblies. Otherwise a
+  chosen convention is used if it fits. If none was chosen, one that fits is used (core/choice.stet).
 - **Conflicts.** If listings rule out the chosen convention, you're told the lines of two listings of
   one assembly that disagree under it, and their lines for a part that they disagree about. If they
   rule out both, you're told that for each. No other line is named (core/conflict.stet).
-- **Other refusals.** Rows are only refused for an undefined part, 0 of an assembly, contents under
-  "see above" or a part with two units if they have that problem. A part with two units is always
-  refused. Recognizing a row's unit, in its description or its unit cell, is only tested.
-- **Writing.** A report has the top-level parts, and all of an assembly's components at every use if
-  it's expanded. If it's abbreviated, it has them at the first use alone, and each later one says
-  "see above". Every line has the right level, and the exact quantity for the convention, and the
-  report is within `max_bytes` (core/writer.stet). How a line is spelled is only tested.
-- **Leaving out zeros.** If you ask for it, all of that holds of the components that aren't 0, in the
-  same order, or of all of them where an assembly or the top level has only zeros. So neither is
-  left empty, and as much of every part is needed as before (core/structure.stet).
-
-The function that finds each row's parent is proved to pick the nearest row above with a lower
-level. Reading those levels, and storing its answer in the rows, are only tested.
+- **Units.** A part is always refused if two different units were recognized in its rows. A row whose
+  unit wasn't recognized, because of its spelling or its column, is added to the others.
+- **Other refusals.** If you're told of an undefined part, 0 of an assembly, contents under "see
+  above" or a part with two units, the rows do have such a problem. Which lines are named for it is
+  only tested.
+- **Writing.** A written report has the top-level parts. If it's expanded, it has all of an assembly's
+  components at every use. If it's abbreviated, it has them at the first use alone, and each later one
+  says "see above". Every line has the right level, and the exact quantity for the convention, and the
+  report is within `max_bytes` (core/writer.stet). That a report which would fit is never refused is
+  only tested.
+- **Leaving out zeros.** If you ask for it, just the lines whose quantity is 0 are left out, except
+  that an assembly or a top level that has only zeros keeps them. The other lines keep their order,
+  levels and quantities, and as much of every part is needed as before (core/structure.stet).
 
 ## What's checked at run time
 If one of these checks fails, the call throws, and returns nothing.
