@@ -1,6 +1,10 @@
 // Planners order from the words on a rewritten line, so those have to be the line's own.
 
+import random
 import ../parts { WriteOptions, read_report }
+import ./judge { judge }
+import ./number { whole }
+import ./product { Line, Product, Sketch, Style, printed, without_zeros }
 
 const abbreviated = WriteOptions {
   form: :abbreviated,
@@ -55,4 +59,76 @@ test "a row of 0 lends its words to no other, and only an assembly's line borrow
   expect list.write(WriteOptions { ..expanded, omits_zeros: true })
     == "Quantities: per parent\nBIKE  1\n{needed}"
   expect list.write(expanded) == "Quantities: per parent\nBIKE  1\n.BELL  0  Deleted\n{needed}"
+}
+
+// Gives some basic parts' rows a row of 0 beside them, and most rows words that no other has.
+fn with_words(lines: [Line], product: Product, seed: Int) -> List<Line> {
+  var rows = List<Line>(), rng = random.new(seed)
+  for line in lines {
+    rows.push(line)
+    if product.contents[line.part].is_empty() and rng.chance(0.3) {
+      rows.insert(rows.size - rng.below(2), Line { ..line, quantity: whole(0) })
+    }
+  }
+
+  for at, edit row in rows {
+    row.description = match rng.below(4) {
+      0 => "kg row{at}"
+      1 => "row{at}"
+      else => ""
+    }
+  }
+
+  rows
+}
+
+// The part that a line is directly inside.
+fn assembly_of(lines: [Line], at: Int) -> Int? {
+  lines[..at].last_where(above => above.level < lines[at].level)?.part
+}
+
+fn first_words(rows: [Line]) -> Text? {
+  row = rows.first_where(each_row => each_row.description.starts_with("kg"))
+    else rows.first_where(each_row => each_row.description != "")
+  row?.description
+}
+
+// The rule in the ticket's words.
+fn words_for(part: Int, assembly: Int?, rows: [Line], product: Product) -> Text {
+  var own = List<Line>()
+  for at, row in rows {
+    if row.part == part and assembly_of(rows, at) == assembly { own.push(row) }
+  }
+
+  if own.any(row => row.quantity != whole(0)) { own.retain(row => row.quantity != whole(0)) }
+  if first_words(own) is some(words) { return words }
+  if product.contents[part].is_empty() { return "" }
+  first_words(rows.filter(row => row.part == part)) else ""
+}
+
+test "every line is written with the words of its own rows, in any of its assembly's listings" (
+  sketch: Sketch,
+  from: Style,
+  to: Style,
+  seed: Int,
+) {
+  drawn = sketch.product()
+  rows = with_words(drawn.untidy_lines(from.convention, seed), drawn, seed)
+  :accepted(product, _) = judge(rows, from.convention) else panic("the rows are sound")
+
+  var lines = product.lines(to)
+  for at in 0..lines.size {
+    if lines[at].says_see_above { continue }
+    lines[at].description = words_for(lines[at].part, assembly_of(lines, at), rows, product)
+  }
+
+  list = read_report(printed(rows, from), from.convention)
+  expect list.write(to.options()).cut('\n').1 == printed(lines, to)
+  expect list.write(WriteOptions { ..to.options(), omits_zeros: true }).cut('\n').1
+    == printed(without_zeros(lines), to)
+
+  for part in list.parts() {
+    own = rows.filter(row => "P{row.part}" == part.number)
+    expect part.description == (first_words(own) else "")
+  }
 }

@@ -83,6 +83,7 @@ pub data Line {
   quantity: Number,
   says_see_above: Bool = false,
   has_sign: Bool = false,
+  description: Text = "",
 }
 
 pub data Style { convention: Convention, form: Form, levels: LevelStyle }
@@ -209,8 +210,9 @@ pub fn printed(lines: [Line], style: Style) -> Text {
     .map(line => {
       level = if style.levels is :dots { ".".repeat(line.level) } else { "{line.level}  " }
       sign = if line.has_sign { "-" } else { "" }
+      description = if line.description.is_empty() { "" } else { "  {line.description}" }
       remark = if line.says_see_above { "  see above" } else { "" }
-      "{level}P{line.part}  {sign}{line.quantity}{remark}\n"
+      "{level}P{line.part}  {sign}{line.quantity}{description}{remark}\n"
     })
     .join("")
 }
