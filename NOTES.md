@@ -30,6 +30,7 @@
 14. Unless I ask for zeros to be left out, they're written like any other line.
 15. When zeros are left out, the lines that are written keep their order, levels, quantities and
     descriptions. The list itself still has its zeros.
+16. A basic part's line is never written with words from its rows in another assembly.
 
 ## Other rules
 - One report has one convention. A report that fits neither convention throughout is refused.
@@ -47,8 +48,8 @@
 - A basic part may have a quantity of 0. An assembly may not.
 - When zeros are left out, an assembly that has only zeros keeps all of them, and so does a top level
   that has only zeros. A part whose lines are all left out counts as 0 in rules 1 and 11.
-- A part keeps one description, which is that of its first row with a unit, or else the first.
-  Comments, headings and page lines aren't written back.
+- The list gives each part one description, which is that of its first row with a unit, or else the
+  first that has one. Comments, headings and page lines aren't written back.
 - A plain heading has to name the level if there is one, then the part, and then the quantity. One
   that may have the level or the part later, such as `Part Qty Level` or `Item Qty Part`, is refused.
   One with the word `UOM` anywhere but straight after the quantity is a bad line. The same goes for
@@ -88,3 +89,6 @@
   description allows. So `pcs.` is pieces, and `m roll` is a unit of its own.
 - "see above" doesn't count in a unit cell. A description that has those words because of its unit
   cell is written back only as far as them, so that it isn't taken for a reference.
+- A unit cell that's only punctuation doesn't hide a listed unit after it in a written line. If a
+  part's lines would so read back in two units, as `() m` and `() cm` would, the descriptions in
+  all but one of those units are written in double quotes.

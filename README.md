@@ -32,6 +32,12 @@ BIKE  1  Touring bicycle
 Nothing in samples/trailer.txt shows its convention, so without `--total` or `--per-parent` you're
 asked to choose.
 
+A line's description comes from the rows that put its part in that assembly, in any of its listings,
+or at the top level. **Rows that become one line keep only one description,** so `TUBE 2 x 500 mm`
+and `TUBE 3 x 800 mm` in the same assembly become `TUBE  5  x 500 mm`. Rows of 0 are passed over,
+unless all are 0, and the first with a unit is taken, or else the first with a description. If
+there's none, a basic part's line has none, and an assembly's has the one that `parts()` gives it.
+
 `--omit-zeros`, which is `WriteOptions::omits_zeros` in C++, leaves out the lines whose quantity is 0
 once a part's lines in one assembly have been added up. The list's assemblies and totals still show
 them. **An assembly that has only zeros keeps them,** since it would otherwise read back as a basic

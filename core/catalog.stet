@@ -2,6 +2,7 @@
 
 import graph { Cycle, Graph }
 import ./cycle { contains_itself, shows_cycle }
+import ./description { Descriptions, describe_lines }
 import ./listing {
   Contents, Gathered, Listing, PartId, gather, has_a_row_inside, is_assembly, is_gathered,
   is_well_nested,
@@ -18,6 +19,7 @@ pub type Catalog {
   pub readonly parts: List<CatalogPart>,
   pub readonly listings: List<Listing>,
   pub readonly top_level: Contents,
+  pub readonly descriptions: Descriptions,
   // Every part, each after all that it contains.
   pub readonly bottom_up: List<u32>,
 }
@@ -103,10 +105,17 @@ pub fn Catalog.new(outline: Outline) -> Catalog fails Problem {
     fail contains_itself(found.nodes, parts, listings)
   }
 
-  Catalog { parts, listings, top_level, bottom_up }
+  descriptions = describe_lines(outline.rows, rows_by_number, parts, listings)
+  Catalog { parts, listings, top_level, descriptions, bottom_up }
 }
 
 pub fn Catalog.definition(self, part: PartId) -> read Listing { @listings[@parts[part].definition] }
+
+// Returns the words for a part's line in an assembly, or at the top level.
+pub fn Catalog.description(self, assembly: PartId?, part: PartId) -> Text {
+  lines = @descriptions.get(assembly) else return ""
+  lines.get(part) else ""
+}
 
 fn undefined(number: Str, lines: [Int]) -> Problem {
   Problem(:undefined, lines, "{number} says \"see above\", but no line says what's in it")

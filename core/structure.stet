@@ -9,7 +9,8 @@ import ./order { has_each_once, place }
 import ./quantity { Quantity }
 import ./ratio { Ratio }
 
-pub data Component { part: PartId, quantity: Quantity }
+// `description` is for the part's line in this assembly, and may differ from the part's own.
+pub data Component { part: PartId, quantity: Quantity, description: Text }
 
 // A basic part has no components. `line` is the one that defines the part.
 pub data Part { number: Text, description: Text, line: Int, components: List<Component> }
@@ -56,20 +57,28 @@ pub fn Structure.new(catalog: Catalog, convention: Convention) -> Structure {
 
   parts = catalog.parts.map(part => {
     listing = catalog.listings[part.definition]
-    components = components_of(listing.contents, listing.quantity, convention)
+    components =
+      components_of(catalog, listing.part, listing.contents, listing.quantity, convention)
     Part { number: part.number, description: part.description, line: listing.line, components }
   })
 
   // Nothing is above the top level, so its quantities mean the same under both conventions.
-  top_level = components_of(catalog.top_level, Quantity.whole(1), convention)
+  top_level = components_of(catalog, none, catalog.top_level, Quantity.whole(1), convention)
   Structure { parts, top_level, bottom_up: catalog.bottom_up }
 }
 
-fn components_of(contents: Contents, parent: Quantity, convention: Convention) -> List<Component> {
+fn components_of(
+  catalog: Catalog,
+  assembly: PartId?,
+  contents: Contents,
+  parent: Quantity,
+  convention: Convention,
+) -> List<Component> {
   claim are_components(result, contents, convention.count(parent))
 
   contents.map((part, usage) => {
-    Component { part, quantity: convention.in_one_parent(usage.quantity, parent) }
+    quantity = convention.in_one_parent(usage.quantity, parent)
+    Component { part, quantity, description: catalog.description(assembly, part) }
   })
 }
 

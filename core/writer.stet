@@ -107,7 +107,7 @@ spec fn may_follow(
 ) -> Bool {
   opaque
   part = structure.parts.get(line.component.part) else return false
-  remark = if line.says_see_above { "see above" } else { remark_for(part.description) }
+  remark = if line.says_see_above { "see above" } else { remark_for(line.component.description) }
   count = count_under(earlier, line.under, options.convention)
   goes_under(earlier, line.under, line.level)
     and line.quantity.value() == line.component.quantity.value().times(count)
@@ -173,7 +173,7 @@ fn write_all(structure: Structure, options: WriteOptions) -> Text fails Problem 
     part = structure.parts[component.part]
     quantity = options.convention.on_line(component.quantity, parent)
     says_see_above = options.form is :abbreviated and is_listed[component.part]
-    remark = if says_see_above { "see above" } else { remark_for(part.description) }
+    remark = if says_see_above { "see above" } else { remark_for(component.description) }
     text = part_line(options.levels.mark(level), part.number, quantity, remark)
     add_line(edit report, text.trim_end(), options.max_bytes)
     spec line = Line { component, level, under, quantity, says_see_above, text: text.trim_end() }

@@ -1,7 +1,7 @@
 // Planners order from the words on a rewritten line, so those have to be the line's own.
 
 import random
-import ../parts { WriteOptions, read_report }
+import ../parts { TableOptions, WriteOptions, read_report, read_table }
 import ./judge { judge }
 import ./number { whole }
 import ./product { Line, Product, Sketch, Style, printed, without_zeros }
@@ -59,6 +59,15 @@ test "a row of 0 lends its words to no other, and only an assembly's line borrow
   expect list.write(WriteOptions { ..expanded, omits_zeros: true })
     == "Quantities: per parent\nBIKE  1\n{needed}"
   expect list.write(expanded) == "Quantities: per parent\nBIKE  1\n.BELL  0  Deleted\n{needed}"
+}
+
+test "lines whose unit cells are only punctuation aren't read back as two units" {
+  (cell, part) = (each("()", ";", "[ ]"), each("H", "G"))
+  rows = "0,A,1,,\n1,H,2,{cell},m\n1,K,1,,\n2,{part},50,{cell},cm"
+  list = read_table("Level,Part,Qty,Unit,Description\n{rows}", TableOptions {}, :per_parent)
+  last = if part == "H" { "\"{cell} cm\"" } else { "{cell} cm" }
+  expect list.write(abbreviated)
+    == "Quantities: per parent\nA  1\n.H  2  {cell} m\n.K  1\n..{part}  50  {last}\n"
 }
 
 // Gives some basic parts' rows a row of 0 beside them, and most rows words that no other has.

@@ -254,6 +254,26 @@ test "whatever is read from a table can be rewritten, and keeps its parts" (
   }
 }
 
+test "however a part's rows in several assemblies are worded, its lines read back" (
+  layout: Export,
+  to: Style,
+) {
+  words: List<Text> = ["", "m", "cm", "see", "above", "see above"]
+  for unit in pieces {
+    for one in words {
+      for other in words {
+        rows = [
+          Row { level: 0, part: "X", quantity: "1", unit, description: one },
+          Row { level: 0, part: "K", quantity: "1" },
+          Row { level: 1, part: "X", quantity: "2", unit, description: other },
+        ]
+        list = read_table(layout.table(rows).text, layout.options(), :total) catch _ { continue }
+        expect listed(read_report(list.write(to.options()), none).totals()) == ["3 X"]
+      }
+    }
+  }
+}
+
 fn contents(list: PartsList) -> List<(Text, List<Text>)> {
   list.parts().map(part => (part.number, listed(part.components))).sorted()
 }

@@ -1,6 +1,7 @@
 // Makes up products, prints them as a supplier would, and compares what the library reads with the
 // product itself.
 
+import ../core/outline { Outline }
 import ../parts { Convention, Item, PartsList, Problem, WriteOptions, read_report }
 import ./judge { Fault, judge }
 import ./number { whole }
@@ -170,15 +171,27 @@ test "whatever can be read can be rewritten, and keeps its parts" (rows: OddRows
   }
 
   list = read_report(report, :total) catch _ { return }
-  expect summary(read_report(list.write(to.options()), none)) == summary(list)
+  rewritten = list.write(to.options())
+  read_back = read_report(rewritten, none)
+  expect read_back.write(to.options()) == rewritten
+
+  // If a part has several rows, the one that gave its description may not be written, or not first.
+  rows_of = Outline.parse(report).rows.group_by(row => row.entry.number)
+  repeated = rows_of.filter((_, its_rows) => its_rows.size > 1).keys()
+  expect summary(read_back, undescribed: repeated) == summary(list, undescribed: repeated)
 
   shorter = list.write(WriteOptions { ..to.options(), omits_zeros: true })
   expect read_report(shorter, none).totals().filter(item => item.amount.text != "0")
     == list.totals().filter(item => item.amount.text != "0")
 }
 
-fn summary(list: PartsList) -> List<(Text, Text, List<Text>)> {
-  list.parts().map(part => (part.number, part.description, listed(part.components))).sorted()
+fn summary(list: PartsList, undescribed: [Text] = []) -> List<(Text, Text, List<Text>)> {
+  list.parts()
+    .map(part => {
+      description: Text = if undescribed.has(part.number) { "" } else { part.description }
+      (part.number, description, listed(part.components))
+    })
+    .sorted()
 }
 
 // A report as it would be on one long page.

@@ -69,9 +69,10 @@ test "a part that's 0 in one assembly is written where another needs some" {
     """
 }
 
-test "a part keeps a description that came from a line that's left out" {
-  expect list_of("X 0 m Hose\nA 1\n.X 2").write(no_zeros)
-    == "Quantities: per parent\nA  1\n.X  2  m Hose\n"
+test "a line that's left out gives its description to the part, and to no other line" {
+  list = list_of("X 0 m Hose\nA 1\n.X 2")
+  expect list.write(no_zeros) == "Quantities: per parent\nA  1\n.X  2\n"
+  expect list.parts()[0].description == "m Hose"
 }
 
 test "a part's lines are added up first, and max_bytes counts only what's written" {

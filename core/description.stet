@@ -1,0 +1,74 @@
+// Chooses the words for each line that's written, from the rows that become that line.
+
+import ./catalog { CatalogPart }
+import ./entry { Entry, in_quotes }
+import ./listing { Listing, PartId }
+import ./outline { Row }
+import ./units { Unit, unit_of }
+
+// The description of each part's line in each assembly, or at the top level for none. One map for
+// all the lines would make a long report much slower to read.
+pub type Descriptions = Map<PartId?, Map<PartId, Text>>
+
+// `rows_by_number` has the positions of each part's rows, in the order of `parts`.
+pub fn describe_lines(
+  rows: [Row],
+  rows_by_number: Map<Text, List<Size>>,
+  parts: [CatalogPart],
+  listings: [Listing],
+) -> Descriptions {
+  var descriptions = Map<PartId?, Map<PartId, Text>>()
+  var first_units = List<Unit?>.filled(parts.size, none)
+  for assembly, best in best_rows(rows, parts_of_rows(rows, rows_by_number)) {
+    var lines = Map<PartId, Text>()
+    for id, choice in best {
+      (part, own) = (parts[id], rows[choice.row].entry.description)
+      borrows = own.is_empty() and not listings[part.definition].contents.is_empty()
+      words = if borrows { part.description[..] } else { own[..] }
+      if not words.is_empty() { lines[id] = keep_to_one_unit(edit first_units[id], words) }
+    }
+
+    descriptions[assembly] = lines
+  }
+
+  descriptions
+}
+
+fn parts_of_rows(rows: [Row], rows_by_number: Map<Text, List<Size>>) -> List<PartId> {
+  var found = List<PartId>.filled(rows.size, 0)
+  for id in 0..rows_by_number.size {
+    for at in rows_by_number.value_at(id) { found[at] = id }
+  }
+
+  found
+}
+
+// A row that isn't 0 outranks one that is, then one with a unit, and then one with a description.
+type Rank = (Bool, Bool, Bool)
+
+fn rank_of(entry: Entry) -> Rank {
+  (not entry.quantity.is_zero(), entry.unit() is not none, not entry.description.is_empty())
+}
+
+data Choice { row: Size, rank: Rank }
+
+// Of the rows that put a part in an assembly, returns the first with the highest rank.
+fn best_rows(rows: [Row], part_of_row: [PartId]) -> Map<PartId?, Map<PartId, Choice>> {
+  var best = Map<PartId?, Map<PartId, Choice>>()
+  for at, row in rows {
+    assembly = row.parent.map(parent => part_of_row[parent])
+    choice = Choice { row: at, rank: rank_of(row.entry) }
+    edit chosen = best.get_or_insert(assembly, Map()).get_or_insert(part_of_row[at], choice)
+    if choice.rank > chosen.rank { chosen = choice }
+  }
+
+  best
+}
+
+// A unit cell that's only punctuation lets a plain report take the next word for the unit. `() m`
+// and `() cm` would then read back as a conflict, so the later one goes in quotes.
+fn keep_to_one_unit(edit first_unit: Unit?, words: Str) -> Text {
+  unit = unit_of(words) else return words
+  first_unit = first_unit else unit
+  if first_unit == unit { words } else { in_quotes(words) }
+}
