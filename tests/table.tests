@@ -258,6 +258,12 @@ test "quantities in two different units are never added" {
   expect outcome(screws(one, other)) == "conflict [3, {last}]"
 }
 
+test "a unit column is found under any of its usual names" {
+  name = each("Unit of Measure", "Units", "u/m", "UM")
+  expect outcome("Level,Part,Qty,{name}\n0,A,1,EA\n1,H,2,m\n1,K,1,EA\n2,H,50,cm")
+    == "conflict [3, 5]"
+}
+
 test "a row that says \"see above\" has its unit too" {
   expect outcome("Level,Part,Qty,Unit,Description\n0,S,1,BOX,\n0,S,1,ROLL,see above")
     == "conflict [2, 3]"
