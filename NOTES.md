@@ -52,8 +52,9 @@
   first that has one. Comments, headings and page lines aren't written back.
 - A plain heading has to name the level if there is one, then the part, and then the quantity. One
   that may have the level or the part later, such as `Part Qty Level` or `Item Qty Part`, is refused.
-  One with the word `UOM` anywhere but straight after the quantity is a bad line. The same goes for
-  `Unit`, unless the next word is `Price` or `Cost`. Letter case and a last full stop don't matter.
+  One with the word `UOM`, `Units`, `U/M` or `UM` anywhere but straight after the quantity is a bad
+  line. The same goes for `Unit`, unless the next word is `Price` or `Cost`. Letter case and a last
+  full stop don't matter.
 - A page line's N and M are whole words, so `Page 2.5`, `Page 2,` and `Sheet 2 of 3mm` aren't page
   lines.
 - A level may not jump by more than one, or be lower than the first part's.

@@ -103,9 +103,10 @@ of DIN. A word such as `12mm` or `500,5` couldn't be a quantity, and just begins
 
 Blank lines, rules of `-` or `=`, headings such as `Level Part Qty Description`, and comments that
 begin with `#` and a space are skipped. Before its parts, a report may say `Quantities: per parent`
-or `Quantities: total`, as every report that the library writes does. A heading may only have `UOM`
-or `Unit` straight after the quantity, since units in any other column would be missed. `Unit Price`
-and `Unit Cost` may come later. NOTES.md has the finer rules.
+or `Quantities: total`, as every report that the library writes does. A heading may only have `Unit`,
+`Units`, `UOM`, `U/M` or `UM` straight after the quantity, since units in any other column would be
+missed. `Unit Price` and `Unit Cost` may come later. **Units in a later column with any other name
+are missed,** with no warning. NOTES.md has the finer rules.
 
 A *page line* has no level dots or number, and begins, after any spaces, with the words `Page N`,
 `Page N/M` or `Sheet N of M`. N and M are runs of digits, letter case doesn't matter, and further
@@ -175,7 +176,10 @@ ignored, and two for one purpose are refused.
 | Part | `Part`, `Part No.`, `Part Number`, `Component` | The whole cell, such as `DIN 933`. It can't be empty, begin with a dot or hold a line end. |
 | Quantity | `Qty`, `Quantity` | One quantity, and nothing else. |
 | Description, optional | `Description` | Any text. "See above" counts here. |
-| Unit, optional | `Unit`, `UOM` | A listed unit, or any other text, such as `BOX`, which is a unit of its own in any letter case. If it's empty, the description gives the unit. |
+| Unit, optional | `Unit`, `Units`, `Unit of Measure`, `UOM`, `U/M`, `UM` | A listed unit, or any other text, such as `BOX`, which is a unit of its own in any letter case. If it's empty, the description gives the unit. |
+
+**Units under any other name are missed,** and 2 m and 50 cm then total 52, unless you name the
+table's unit column as described below.
 
 A row's description is its unit cell and then its description cell. A plain report only knows the
 listed units, so once a list is rewritten, `BOX` is just the first word of a description.
@@ -263,7 +267,7 @@ all that cover:
   that a part called Page or Sheet survives rewriting.
 - That each listed spelling is taken for its own unit, and that punctuation hides neither a unit nor
   "see above" (tests/wording.tests).
-- That a plain report's headings in another order or with a misplaced `UOM` or `Unit`, and its levels
+- That a plain report's headings in another order or with a misplaced unit column, and its levels
   such as `1.2`, are refused and not misread (tests/layout.tests, core/outline.tests).
 - That a number after a quantity is refused unless wide gaps set the quantity apart
   (tests/gaps.tests).

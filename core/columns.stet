@@ -20,7 +20,7 @@ table Purpose | usual_names: Str {
   part        | "Part, Part No., Part Number, Component"
   quantity    | "Qty, Quantity"
   description | "Description"
-  unit        | "Unit, UOM"
+  unit        | "Unit, UOM, Unit of Measure, Units, U/M, UM"
 }
 
 fn ColumnNames.given(self, purpose: Purpose) -> Text? {

@@ -7,7 +7,7 @@ import ./problem { Problem }
 pub fn is_heading(text: Str, line: Int) -> Bool fails Problem {
   // Nearly every line is ruled out by its first word, so the rest is only split if it's needed.
   first = plain(text.cut(' ').0)
-  if not names_level(first) and not names_identifier(first) and first is not "uom" | "unit" {
+  if not names_level(first) and not names_identifier(first) and unit_name(first) is none {
     return false
   }
 
@@ -22,8 +22,7 @@ pub fn is_heading(text: Str, line: Int) -> Bool fails Problem {
   // A unit is only seen at the start of a description, so any other would be missed.
   quantity = words.find_where(word => names_quantity(word)) else panic("a heading has a quantity")
   for at, word in words {
-    if names_unit(words, at) and at != quantity + 1 {
-      name = if word == "uom" { "UOM" } else { "Unit" }
+    if names_unit(words, at) and at != quantity + 1 and unit_name(word) is some(name) {
       explanation = "put {name} straight after the quantity, or read the report as a table"
       fail Problem(:bad_line, [line], explanation)
     }
@@ -54,9 +53,19 @@ fn names_identifier(word: Str) -> Bool { word is "part" | "item" | "component" }
 
 fn names_quantity(word: Str) -> Bool { word is "qty" | "quantity" }
 
+table unit_name(word: Str) -> Str? {
+  "unit"  => "Unit"
+  "units" => "Units"
+  "uom"   => "UOM"
+  "u/m"   => "U/M"
+  "um"    => "UM"
+  else    => none
+}
+
 // `Unit Price` and `Unit Cost` are columns of money.
 fn names_unit(words: [Text], at: Size) -> Bool {
-  words[at] == "uom" or (words[at] == "unit" and words.get(at + 1) is not some("price" | "cost"))
+  is_money = words[at] == "unit" and words.get(at + 1) is some("price" | "cost")
+  unit_name(words[at]) is not none and not is_money
 }
 
 fn names_part(word: Str) -> Bool {

@@ -124,6 +124,13 @@ test "a heading may have Unit nowhere else" {
   expect nesting("0 A 1\n{heading}\n1 B 2").starts_with("bad_line: line 2: put Unit straight after")
 }
 
+test "Units, U/M and UM follow the rule for UOM" {
+  name = each("Units", "U/M", "UM")
+  heading = each("Part Qty Description {name} Price", "{name.lower_ascii()}. Part Qty")
+  expect nesting("{heading}\nA 1").starts_with("bad_line: line 1: put {name} straight after")
+  expect nesting("{name} 1\nPart 2 Qty per {name}") == "{name}, Part"
+}
+
 test "Price or Cost doesn't excuse UOM, or a column that comes before the quantity" {
   heading = each("Part Qty Description UOM Price", "Part Unit Cost Qty", "Unit Price Part Qty")
   expect nesting("{heading}\n0 A 1").starts_with("bad_line: line 1: ")
