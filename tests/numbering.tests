@@ -1,6 +1,8 @@
 // Suppliers number their rows, and those numbers mustn't be taken for the structure.
 
+import random
 import ../parts { ColumnNames, PartsList, Problem, TableOptions, read_report, read_table }
+import ./product { Product, Sketch, Style }
 
 // The totals, or else the problem and its lines.
 fn outcome(read: fn() -> PartsList fails Problem) -> Text {
@@ -29,4 +31,68 @@ test "a plain list isn't read as nested if its heading names no level" {
   expect of_plain("{each("#  Part  Qty", "Part Qty")}\n{flat_rows}") == "bad_level [2]"
   expect of_plain("{each("Level Part Qty", "# Spares")}\n{flat_rows}") == "BOLT 4"
   expect of_plain("Part Qty\n0 A 1\n1 B 2") == "B 2"
+}
+
+fn totals_of(product: Product) -> Text {
+  product.totals().map(total => total.words().list().reversed().join(" ")).join(", ")
+}
+
+const expanded = Style { convention: :per_parent, form: :expanded, levels: :numbers }
+
+type Affix = Int where 0 <= it < 6
+
+const prefixes: List<Text> = ["", "BOM ", "BOM_", "Assy.", "(", "Größe\u{a0}"]
+const suffixes: List<Text> = [" No.", ":", ")", "/Stufe", "-ID", " #"]
+
+test "a table with row numbers and levels has its product's totals, or its heading is refused" (
+  sketch: Sketch,
+  prefix: Affix,
+  suffix: Affix,
+  seed: Int,
+) {
+  name = "{prefixes[prefix]}{each("Level", "LEVEL", "lvl")}{suffixes[suffix]}"
+  var order = [0, 1, 2, 3], rng = random.new(seed)
+  rng.shuffle(edit order)
+
+  var rows: List<List<Text>> = [["Item No.", name, "Part", "Qty"]]
+  for at, line in sketch.product().lines(expanded) {
+    rows.push(["{at + 1}", "{line.level}", "P{line.part}", "{line.quantity}"])
+  }
+
+  report = "Acme\n" + rows.map(row => order.map(column => row[column]).join(",")).join("\n")
+  expect of_table(report) == "bad_line [2]"
+  expect of_table(report, ColumnNames { level: name }) == totals_of(sketch.product())
+}
+
+// What may stand above a plain report's first part.
+table Preamble       | written: Str                  | lacks_level: Bool {
+  blank              | ""                            | false
+  page_line          | "Page 1"                      | false
+  comment            | "# Part list, Qty per bike"   | false
+  with_level         | "Level Part Qty"              | false
+  comment_with_level | "# Lvl Part No. Qty"          | false
+  heading            | "Part Qty"                    | true
+  item_heading       | " ITEM NO. QUANTITY UOM Name" | true
+  numbered           | "#\tComponent\tQty."          | true
+  misplaced_unit     | "# Part Qty Description UOM"  | true
+}
+
+test "numbers that no heading calls levels are only read as levels from 0, or with dots" (
+  sketch: Sketch,
+  preambles: [Preamble; 2],
+) {
+  (first, width, has_dots) = (each(0, 1, 2, 10), each(1, 2), each(false, true))
+  var report = "{preambles[0].written}\n{preambles[1].written}\n"
+  for line in sketch.product().lines(expanded) {
+    level = first + line.level
+    dots = if has_dots { ".".repeat(level) } else { "" }
+    report.add("{dots}{level.zero_pad(width)}  P{line.part}  {line.quantity}\n")
+
+    // Only what's above the first part counts.
+    report.add("Part Qty\n# Part Qty\n")
+  }
+
+  may_be_row_numbers = first > 0 and not has_dots and preambles.any(above => above.lacks_level)
+  expect of_plain(report)
+    == if may_be_row_numbers { "bad_level [3]" } else { totals_of(sketch.product()) }
 }
