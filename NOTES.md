@@ -55,6 +55,8 @@
   One with the word `UOM`, `Units`, `U/M` or `UM` anywhere but straight after the quantity is a bad
   line. The same goes for `Unit`, unless the next word is `Price` or `Cost`. Letter case and a last
   full stop don't matter.
+- One heading that names no level is enough to refuse row numbers, even if another above the first
+  part names one. A comment counts for that even if its unit column is misplaced.
 - A page line's N and M are whole words, so `Page 2.5`, `Page 2,` and `Sheet 2 of 3mm` aren't page
   lines.
 - A level may not jump by more than one, or be lower than the first part's.
@@ -83,6 +85,8 @@
   ways, in letter case and in last full stops.
 - A column that has a name of the caller's has only the purpose that the caller gave it, so `Item`
   can be the part. A level column is used ahead of an outline, even one that the caller named.
+- Any punctuation may touch the word `Level` or `Lvl` in an ignored column's name, as in `BOM_Level`,
+  but not a letter or a digit. A bad row is reported ahead of that refusal.
 - Levels and outline numbers have no signs, and may have any leading zeros. A level's dots, if it has
   any, have to match its number. Outline numbers may repeat, skip or be out of order.
 - A row with both a bad level and a bad part or quantity is refused as a bad line.

@@ -108,6 +108,11 @@ or `Quantities: total`, as every report that the library writes does. A heading 
 missed. `Unit Price` and `Unit Cost` may come later. **Units in a later column with any other name
 are missed,** with no warning. NOTES.md has the finer rules.
 
+If the first part has a level number above 0, with no dots, the report is refused if a heading above
+it names no level, since its numbers could be row numbers. For this alone, a comment such as
+`#  Part  Qty` counts as a heading. **Row numbers can't otherwise be told from levels,** so with no
+heading, `1 FRAME 1`, `2 SEAT 1`, `3 BOLT 4` needs only the bolts.
+
 A *page line* has no level dots or number, and begins, after any spaces, with the words `Page N`,
 `Page N/M` or `Sheet N of M`. N and M are runs of digits, letter case doesn't matter, and further
 words may follow. Page lines are skipped anywhere, in dotted and in numbered reports, and still
@@ -177,6 +182,11 @@ ignored, and two for one purpose are refused.
 | Quantity | `Qty`, `Quantity` | One quantity, and nothing else. |
 | Description, optional | `Description` | Any text. "See above" counts here. |
 | Unit, optional | `Unit`, `Units`, `Unit of Measure`, `UOM`, `U/M`, `UM` | A listed unit, or any other text, such as `BOX`, which is a unit of its own in any letter case. If it's empty, the description gives the unit. |
+
+A table that's read by its outline, and has no dot in any outline number, is refused if an ignored
+column's name has the word `Level` or `Lvl`, as `BOM Level` does. Name that as the level column, or
+name the outline column if the list really is flat. **Row numbers can't otherwise be told from an
+outline,** so with its levels under `Depth`, such a table is read as flat.
 
 **Units under any other name are missed,** and 2 m and 50 cm then total 52, unless you name the
 table's unit column as described below.
@@ -269,6 +279,7 @@ all that cover:
   "see above" (tests/wording.tests).
 - That a plain report's headings in another order or with a misplaced unit column, and its levels
   such as `1.2`, are refused and not misread (tests/layout.tests, core/outline.tests).
+- That numbers which may be row numbers are refused (tests/numbering.tests).
 - That a number after a quantity is refused unless wide gaps set the quantity apart
   (tests/gaps.tests).
 - Reading a table as rows: its cells, heading, titles, levels, outline numbers and units

@@ -2,6 +2,7 @@
 
 import unicode
 import ./cells { Fault, Line, Record, Scanner, Separator, single_spaced }
+import ./entry { has_word }
 import ./problem { Problem }
 
 // A supplier's own names for columns. Each replaces the usual ones, and has to be in the heading.
@@ -51,6 +52,8 @@ pub data Heading {
   separator: Separator,
   keys: List<Text>,
   columns: Columns,
+  // The name of an ignored column that may have the levels, if the outline may be row numbers.
+  likely_level: Text?,
 }
 
 pub fn Heading.find(lines: [Line], names: ColumnNames) -> Heading fails Problem {
@@ -70,17 +73,27 @@ pub fn Heading.find(lines: [Line], names: ColumnNames) -> Heading fails Problem 
 
       columns = choose_columns(found, record) else continue
       if record.fault is some(fault) { fail fault.problem(record.line) }
+      is_guessed = columns.is_outline and names.outline is none
       return Heading {
         start,
         end: start + record.height,
         separator: scanner.separator,
         keys,
         columns,
+        likely_level: if is_guessed { find_likely_level(record, purposes) } else { none },
       }
     }
   }
 
   fail no_heading(names)
+}
+
+fn find_likely_level(row: Record, purposes: Map<Text, List<Purpose>>) -> Text? {
+  name = try row.cells.first_where(cell => {
+    not purposes.has(key_of(cell)) and (has_word(cell, "level") or has_word(cell, "lvl"))
+  })
+
+  single_spaced(name)
 }
 
 pub fn Heading.is_copied_by(self, record: Record) -> Bool {

@@ -81,6 +81,17 @@ fn after_word(text: Str, expected: Str) -> Str? {
   if word.equals_no_case_ascii(expected) { rest } else { none }
 }
 
+// Whether the text has this word, in any letter case and whatever punctuation touches it.
+pub fn has_word(text: Str, word: Str) -> Bool {
+  var rest = text
+  while not rest.is_empty() {
+    if after_word(rest, word) is not none { return true }
+    rest = next_word(rest).1
+  }
+
+  false
+}
+
 // Returns the first run of letters and digits, and what follows it.
 fn next_word(text: Str) -> (Str, Str) {
   unicode.split_prefix_where(skip_marks(text), is_letter_or_digit)

@@ -12,12 +12,7 @@ pub fn is_heading(text: Str, line: Int) -> Bool fails Problem {
   }
 
   words = text.words().map(plain)
-  var others = List<Text>()
-  for at, word in words {
-    if not names_unit(words, at) { others.push(word) }
-  }
-
-  if not are_in_order(others) { return false }
+  if not are_in_order(without_units(words)) { return false }
 
   // A unit is only seen at the start of a description, so any other would be missed.
   quantity = words.find_where(word => names_quantity(word)) else panic("a heading has a quantity")
@@ -29,6 +24,22 @@ pub fn is_heading(text: Str, line: Int) -> Bool fails Problem {
   }
 
   true
+}
+
+// Whether a line is a heading that names no level, wherever its units are. A `#` before it may be
+// the name of a column of row numbers, so such a comment counts too.
+pub fn is_heading_without_level(text: Str) -> Bool {
+  words = without_units(text.trim_prefix("# ").words().map(plain))
+  are_in_order(words) and not names_level(words[0])
+}
+
+fn without_units(words: [Text]) -> List<Text> {
+  var others = List<Text>()
+  for at, word in words {
+    if not names_unit(words, at) { others.push(word) }
+  }
+
+  others
 }
 
 fn are_in_order(take words: List<Text>) -> Bool {

@@ -3,7 +3,7 @@
 import unicode
 import ./convention { Convention, parse_declaration }
 import ./entry { Entry, is_see_above, refuse_narrow_gaps }
-import ./heading { is_heading }
+import ./heading { is_heading, is_heading_without_level }
 import ./level { LevelStyle, split_level, style_of }
 import ./page { is_page_line }
 import ./problem { Problem }
@@ -96,12 +96,24 @@ pub fn with_plain_spaces(text: Str) -> Text {
 // What the first part's line sets for the rest of the report.
 data Layout { style: LevelStyle, margin: Size }
 
-type Reader { declaration: Declaration? = none, layout: Layout? = none, draft: Draft = Draft {} }
+type Reader {
+  declaration: Declaration? = none,
+  // The line of a heading above the first part that names no level.
+  heading_without_level: Int? = none,
+  layout: Layout? = none,
+  draft: Draft = Draft {},
+}
 
 fn Reader.add_line(edit self, written: Str, line: Int) fails Problem {
   text = with_plain_spaces(written)
   content = text.trim()
-  if is_decoration(content) or is_heading(content, line) { return }
+  if is_decoration(content) or is_heading(content, line) {
+    if @draft.rows.is_empty() and is_heading_without_level(content) {
+      @heading_without_level = line
+    }
+
+    return
+  }
 
   // A later declaration might be meant for only some of the rows, so it's left to be refused.
   if @draft.rows.is_empty()
@@ -126,6 +138,10 @@ fn Reader.add_line(edit self, written: Str, line: Int) fails Problem {
 
   entry = Entry.parse(rest, line)
   @draft.check_level(level, line)
+  if @draft.rows.is_empty() and level > 0 and not content.starts_with(".") {
+    @refuse_row_number(level, line)
+  }
+
   if entry.second_number() is some(second) {
     // A tab is as wide as two spaces here, but it's one in a margin or a quoted part number.
     widened = with_plain_spaces(written.replace("\t", "  "))
@@ -133,6 +149,15 @@ fn Reader.add_line(edit self, written: Str, line: Int) fails Problem {
   }
 
   @draft.add(entry, level, line)
+}
+
+// Rows that are numbered 1, 2, 3 would each be read as going inside the one before.
+fn Reader.refuse_row_number(self, number: Size, line: Int) fails Problem {
+  heading = @heading_without_level else return
+  explanation =
+    "{number} could be a row number, since the heading on line {heading} names no level. "
+      + "If these numbers are levels, begin that heading with Level. If they aren't, remove them"
+  fail Problem(:bad_level, [line], explanation)
 }
 
 // Handles a line that says only "see above", in place of an assembly's contents.

@@ -37,7 +37,15 @@ pub fn parse_table(report: [u8], options: TableOptions) -> Outline fails Problem
     draft.add(entry, level, record.line)
   }
 
-  draft.finish(declaration)
+  outline = draft.finish(declaration)
+  if heading.likely_level is some(name) and outline.rows.all(row => row.parent is none) {
+    explanation = "the item numbers have no dots, so they could be row numbers. "
+      + "If {name} has the levels, name it as the level column. "
+      + "If the list is flat, name the outline column"
+    fail Problem(:bad_line, [lines[heading.start].number], explanation)
+  }
+
+  outline
 }
 
 fn find_declaration(titles: [Line], separator: Separator) -> Declaration? fails Problem {

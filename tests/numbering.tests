@@ -25,12 +25,39 @@ test "a table isn't read as flat if its levels may be in a column that's ignored
   expect of_table("Item,Rev Level,Part,Qty\n1,C,A,1\n1.1,C,B,2") == "B 2"
 }
 
+test "only the word Level or Lvl, in a column that's ignored, casts doubt on a flat table" {
+  rows = "1,x,A,1\n2,x,B,2"
+  expect of_table("Item,{each("Levels", "Sublevel", "Lvl2", "Notes")},Part,Qty\n{rows}")
+    == "A 1, B 2"
+
+  names = each(ColumnNames { description: "Level notes" }, ColumnNames { unit: "level NOTES." })
+  expect of_table("Item,Level notes,Part,Qty\n{rows}", names) == "A 1, B 2"
+  expect of_table("Item,Level notes,Part,Qty\n{rows}\nItem,Level notes,Part,Qty") == "bad_line [1]"
+  expect of_table("Item,Level notes,Part,Qty") == "empty []"
+  expect of_table("Level,BOM Level,Part,Qty\n1,x,A,1\n1,x,B,2") == "A 1, B 2"
+}
+
 const flat_rows = "1  FRAME  1\n2  SEAT  1\n3  BOLT  4"
 
 test "a plain list isn't read as nested if its heading names no level" {
   expect of_plain("{each("#  Part  Qty", "Part Qty")}\n{flat_rows}") == "bad_level [2]"
   expect of_plain("{each("Level Part Qty", "# Spares")}\n{flat_rows}") == "BOLT 4"
   expect of_plain("Part Qty\n0 A 1\n1 B 2") == "B 2"
+}
+
+fn message_of(read: fn() -> PartsList fails Problem) -> Text {
+  _ = read() catch problem { return problem.message }
+  "accepted"
+}
+
+test "a refusal for row numbers says what to change" {
+  expect message_of(() => read_table(bicycle, TableOptions {}, none))
+    == "line 1: the item numbers have no dots, so they could be row numbers. "
+      + "If BOM Level has the levels, name it as the level column. "
+      + "If the list is flat, name the outline column"
+  expect message_of(() => read_report("Part Qty\n{flat_rows}", none))
+    == "line 2: 1 could be a row number, since the heading on line 1 names no level. "
+      + "If these numbers are levels, begin that heading with Level. If they aren't, remove them"
 }
 
 fn totals_of(product: Product) -> Text {
