@@ -112,6 +112,16 @@ test "a row that isn't a part and a quantity is a bad line" {
   expect outcome("Level,Part,Description,Qty\n0,A,,1\n{row}") == "bad_line [3]"
 }
 
+test "\"see above\" in a part cell is a bad line, and not a new part" {
+  cell = each("WHEEL (see above)", "WHEEL - See Above", "see above")
+  report = "Level,Part,Qty\n0,BIKE,1\n1,WHEEL,2\n2,SPOKE,36\n1,KIT,1\n2,{cell},1"
+  expect outcome(report, chosen: :per_parent) == "bad_line [6]"
+  expect list_of(report) fails Problem {
+    message: `line 6: "see above" belongs in the description, and not in the part number`,
+    ..,
+  }
+}
+
 test "the caller may say which of two columns is the quantity" {
   report = "Level,Part,Qty,Quantity\n0,A,1,1\n1,B,2,3"
   expect outcome(report) == "bad_line [1]"
