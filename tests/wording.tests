@@ -1,6 +1,6 @@
 // Suppliers word the same thing in many ways, and that mustn't change what a report means.
 
-import ../parts { Problem, read_report }
+import ../parts { Problem, TableOptions, read_report, read_table }
 
 // Returns a unit's abbreviations, and its name in the singular and the plural, with -re or -er.
 fn named(name: Str, abbreviations: Str) -> List<Text> {
@@ -147,4 +147,26 @@ test "a unit stays the same when \"see above\" follows it" (mark: Mark, brackets
 test "a part number and \"see above\" alone are refused" (before: Marks, after: Marks) {
   report = "W 1\n.X 2\nW 2\n.K{spelled(before)}see above{spelled(after)}"
   expect read_report(report, :per_parent) fails Problem { kind: :bad_line, lines: [4], .. }
+}
+
+// The total of X, or else the problem's kind and lines, for a table whose last row has these cells.
+fn with_last_row(part: Str, description: Str) -> Text {
+  report = "Level\tPart\tQty\tDescription\n0\tW\t1\t\n1\tX\t2\t\n0\t{part}\t2\t{description}"
+  list = read_table(report, TableOptions {}, :per_parent) catch problem {
+    return "{problem.kind.name} {problem.lines}"
+  }
+
+  list.totals().first_where(item => item.number == "X")?.amount.text else "no X"
+}
+
+test "a part cell is refused just when its words would be a reference in a description" (
+  before: Marks,
+  between: Marks,
+  after: Marks,
+) {
+  (see, above) = (each("see", "SEE", "oversee", "sea"), each("Above", "above2", "above all"))
+  words = "W{spelled(before)}{see}{spelled(between)}{above}{spelled(after)}"
+  is_reference = with_last_row("W", words) == "6"
+  expect is_reference == (see.lower_ascii() == "see" and above != "above2")
+  expect with_last_row(words, "") == if is_reference { "bad_line [4]" } else { "2" }
 }
