@@ -178,7 +178,7 @@ ignored, and two for one purpose are refused.
 |-|-|-|
 | Level | `Level`, `Lvl` | A number such as `2`, `02` or `..2`. |
 | Outline, if there's no level | `Item`, `Item No.` | Numbers from 1 up, joined by dots. `3` is at the top level. `2.1` goes inside `2`, which has to be the nearest row above with fewer numbers. |
-| Part | `Part`, `Part No.`, `Part Number`, `Component` | The whole cell, such as `DIN 933`. It can't be empty, begin with a dot or hold a line end. |
+| Part | `Part`, `Part No.`, `Part Number`, `Component` | The whole cell, such as `DIN 933`. It can't be empty, begin with a dot, hold a line end or say "see above". |
 | Quantity | `Qty`, `Quantity` | One quantity, and nothing else. |
 | Description, optional | `Description` | Any text. "See above" counts here. |
 | Unit, optional | `Unit`, `Units`, `Unit of Measure`, `UOM`, `U/M`, `UM` | A listed unit, or any other text, such as `BOX`, which is a unit of its own in any letter case. If it's empty, the description gives the unit. |

@@ -110,6 +110,12 @@ fn parse_number(cell: Str, line: Int) -> Text fails Problem {
   // One that has only zero-width characters looks empty, and a plain report couldn't have it.
   if cell.is_blank() { fail Problem(:bad_line, [line], "there's no part number") }
 
+  // It would be ordered as a new part, and the assembly's contents would be missed.
+  if cut_see_above(cell).1 {
+    explanation = `"see above" belongs in the description, and not in the part number`
+    fail Problem(:bad_line, [line], explanation)
+  }
+
   // Dots would be a second level, which might not agree with the level's column.
   if cell.starts_with(".") {
     fail Problem(:bad_line, [line], "a part number begins with a dot")

@@ -278,6 +278,15 @@ fn contents(list: PartsList) -> List<(Text, List<Text>)> {
   list.parts().map(part => (part.number, listed(part.components))).sorted()
 }
 
+fn says_see_above(text: Str) -> Bool {
+  var spaced = ""
+  for char in text.chars {
+    spaced.push_char(if unicode.is_letter(char) or char.is_digit() { char } else { ' ' })
+  }
+
+  " {spaced.words().list().join(" ")} ".contains(" see above ")
+}
+
 test "an odd part number or description means what it does in a plain report" (
   odd: OddRow,
   layout: Export,
@@ -286,6 +295,7 @@ test "an odd part number or description means what it does in a plain report" (
   number = unicode.trim_where(row.part, char => char is ' ' | '\t' | '\u{a0}' | '\u{2028}')
   if number.is_blank()
       or number.starts_with(".")
+      or says_see_above(number)
       or ["\r", "\n", "\u{c}", "\u{2028}"].any(end => number.contains(end)) {
     sheet = layout.table([row])
     expect findings(() => read_table(sheet.text, layout.options(), none), line => line)
