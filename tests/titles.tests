@@ -30,3 +30,66 @@ test "a wrapped title doesn't get a sound table refused" {
   expect outcome([wrapped, `Level,Dia","Part`, `No.",Qty`, "0,,A,1", "1,,B,2"]) == "B 2"
   expect outcome([wrapped, `",x",Level,Part,Qty`, ",0,A,1", ",1,B,2"]) == "B 2"
 }
+
+table Separator | written: Str {
+  tab           | "\t"
+  comma         | ","
+  semicolon     | ";"
+}
+
+// What a title's cell is made of.
+table Piece  | written: Str {
+  word       | "Acme"
+  line_feed  | "\n"
+  both       | "\r\n"
+  form_feed  | "\u{c}"
+  quote      | `"`
+  tab        | "\t"
+  comma      | ","
+  semicolon  | ";"
+  convention | "Was\nQuantities: per parent\n"
+  tabs       | "\tLevel\tPart\tQty\t"
+  commas     | ",Level,Part,Qty,"
+  semicolons | ";Level;Part;Qty;"
+}
+
+type Pieces = List<Piece> where it.size <= 4
+
+data Cell { pieces: Pieces, is_quoted: Bool }
+
+// Without quotes, a cell that has a heading's names would really be a heading.
+fn Cell.spelled(self, separator: Separator) -> Text {
+  text = @pieces.map(piece => piece.written).join("")
+  needs_quotes = text.trim().starts_with(`"`)
+    or [separator.written, "\n", "\u{c}", "Level"].any(mark => text.contains(mark))
+  if needs_quotes or @is_quoted { `"` + text.replace(`"`, `""`) + `"` } else { text }
+}
+
+type Title = List<Cell> where 1 <= it.size <= 3
+type Titles = List<Title> where it.size <= 2
+
+fn spelled(titles: Titles, separator: Separator) -> Text {
+  titles
+    .map(title => title.map(cell => cell.spelled(separator)).join(separator.written) + "\n")
+    .join("")
+}
+
+test "well-quoted titles change nothing but line numbers" (
+  separator: Separator,
+  above: Titles,
+  below: Titles,
+  is_wrapped: Bool,
+) {
+  mark = separator.written
+  ignored = each("Notes", `Dia"`, `"`.repeat(4), "\"{mark}x\"", "\"\nx\"")
+  part = if is_wrapped { "\"Part\nNo.\"" } else { "Part" }
+  stated = "{spelled(above, separator)}Quantities: total{mark}\n"
+  start = stated + spelled(below, separator) + "UOM|{ignored}|Level|{part}|Qty\n".replace("|", mark)
+  rows = "|26\"|0|A|2\nm||1|H|4\n||1|K|2\n".replace("|", mark)
+  (in_m, in_cm) = ("m||2|H|50".replace("|", mark), "cm||2|H|50".replace("|", mark))
+
+  first = start.count("\n") + 1
+  expect outcome([start + rows + in_m]) == "H 54"
+  expect outcome([start + rows + in_cm]) == "conflict [{first + 1}, {first + 3}]"
+  expect outcome([start + rows], :per_parent) == "wrong_convention [{stated.count("\n")}]"
+}
