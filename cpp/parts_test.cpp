@@ -185,7 +185,8 @@ static void writing_keeps_to_max_memory() {
                                      parts::LevelStyle::numbers};
 
   // This report is longer than the lower limit, however little else it takes to write it.
-  std::string wordy = "A10 1 " + std::string(1024, 'x') + "\n" + doubling_report(10);
+  std::string wordy = doubling_report(10);
+  wordy.insert(wordy.find("A10 1\n") + 5, "\n...........X 1 " + std::string(1024, 'x'));
   EXPECT(PartsList(wordy, std::nullopt, 64 << 20).write(expanded).size() > 1 << 20);
   PartsList tight(wordy, std::nullopt, 1 << 20);
   thrown_by<std::bad_alloc>([&] { tight.write(expanded); });
