@@ -31,6 +31,7 @@
 15. When zeros are left out, the lines that are written keep their order, levels, quantities and
     descriptions. The list itself still has its zeros.
 16. A basic part's line is never written with words from its rows in another assembly.
+17. Well-quoted titles never change which columns are read, or hide a stated convention.
 
 ## Other rules
 - One report has one convention. A report that fits neither convention throughout is refused.
@@ -79,7 +80,10 @@
   counts as empty.
 - A vertical tab, U+0085, U+2028 or U+2029 never ends a row. Inside a part number it counts as a line
   end, and elsewhere as a space.
-- A title may be badly quoted, and never hides the heading. A heading that's badly quoted is refused.
+- A title is well quoted if it is so with the heading's separator. One that's badly quoted is skipped
+  a line at a time, and a heading that's badly quoted is refused.
+- A title that has cells in quotes is never taken for a heading with another separator, so long as
+  the table has a heading below it.
 - Titles that state both conventions are a bad line. Stating the same one twice is allowed.
 - A column's name may be wrapped or have wider spaces. A copy of the heading may differ in those
   ways, in letter case and in last full stops.

@@ -198,6 +198,12 @@ Lines above the heading are skipped, but `Quantities: per parent` or `Quantities
 it's a row's only filled cell. Below it, empty rows, copies of the heading and rows with only a page
 line are skipped. Any other row has to be well quoted, and have as many cells as the heading.
 
+A well-quoted title that states no convention changes nothing but line numbers, however it's wrapped.
+A badly quoted one is skipped too, with one limit. **A stray opening quote that a later inch or ditto
+mark happens to close can't be told from a wrapped cell,** in a title or in a row. All that's between
+them is taken for that cell's text. If the heading is there, the table is refused for having none,
+or is read from the heading's next copy, without the rows above that.
+
 You may give a supplier's own name for any of those columns, which replaces its usual names and has
 to be in the heading. You may also say that the table has decimal commas. Then `0,5` is a half, and a
 quantity with a full stop is refused. samples/rahmen.csv needs both, and each of these options
@@ -283,7 +289,8 @@ all that cover:
 - That a number after a quantity is refused unless wide gaps set the quantity apart
   (tests/gaps.tests).
 - Reading a table as rows: its cells, heading, titles, levels, outline numbers and units
-  (tests/table.tests).
+  (tests/table.tests), and that well-quoted titles change nothing but line numbers
+  (tests/titles.tests).
 - That a table gives the same answer or problem as a plain report of the same rows, whatever its
   separator, column order or ignored columns, and that whatever is read from one can be rewritten.
   tests/export.tests generates such tables.

@@ -33,7 +33,13 @@ pub fn Fault.problem(self, line: Int) -> Problem { Problem(:bad_line, [line], @e
 
 // A row's cells, without their quotes or the spaces round them. It begins on line number `line`,
 // and takes up `height` Lines. If it has a fault, `cells` and `height` end there.
-pub data Record { line: Int, cells: List<Text> = [], height: Size = 1, fault: Fault? = none }
+pub data Record {
+  line: Int,
+  cells: List<Text> = [],
+  height: Size = 1,
+  has_quoted_cell: Bool = false,
+  fault: Fault? = none,
+}
 
 // Reads the row that these lines begin with.
 pub fn Record.new(lines: [Line], separator: Separator) -> Record {
@@ -55,6 +61,7 @@ fn Record.add_cells(edit self, lines: [Line], separator: Separator) fails Fault 
       continue
     }
 
+    @has_quoted_cell = true
     (padding, next) = @add_quoted(rest[written.find_or_end('"') + 1..], lines).cut(separator.mark)
     if not unicode.trim(padding).is_empty() { fail :text_after_quote }
     rest = next else return
@@ -96,16 +103,33 @@ fn is_filled(cell: Str) -> Bool { not unicode.trim(cell).is_empty() }
 
 pub fn single_spaced(cell: Str) -> Text { unicode.words(cell).join(" ") }
 
-// Tries rows that may overlap, from the top down. Stray quotes can make each of them run to the end
-// of the table, so one that begins inside an earlier one keeps to its own line.
-pub type Scanner { pub readonly separator: Separator, last_read: Int = 0 }
+// Goes through the rows from the top of a table, as they'd be with one separator. The current one
+// is `row`, which takes up the lines from `start` to just before `end`. If it's badly quoted,
+// that's only its first line, so that a stray quote in a title doesn't hide the rows below.
+pub type Scanner {
+  pub readonly separator: Separator,
+  pub readonly row: Record = Record { line: 0 },
+  pub readonly start: Size = 0,
+  pub readonly end: Size = 0,
+  last_read: Int = 0,
+}
 
 pub fn Scanner.new(separator: Separator) -> Scanner { Scanner { separator } }
 
-pub fn Scanner.record_at(edit self, lines: [Line], start: Size) -> Record {
-  if start < @last_read { return Record(lines[start..start + 1], @separator) }
+// Moves to the first or the next row, or returns false if there's none.
+pub fn Scanner.advance(edit self, lines: [Line]) -> Bool {
+  if @end == lines.size { return false }
 
-  record = Record(lines[start..], @separator)
-  @last_read = start + record.height - 1
-  record
+  // Stray quotes can make every row run to the end of the table. One that begins inside a badly
+  // quoted row would run on to the same fault, so it keeps to its own line.
+  @start = @end
+  if @start < @last_read {
+    @row = Record(lines[@start..@start + 1], @separator)
+  } else {
+    @row = Record(lines[@start..], @separator)
+    @last_read = @start + @row.height - 1
+  }
+
+  @end += if @row.fault is none { @row.height } else { 1 }
+  true
 }

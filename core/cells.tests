@@ -28,7 +28,8 @@ test "a tab that separates cells isn't a space round one" {
 test "a row has the number of its first line, and a form feed isn't counted" {
   lines = lines_of("a\u{c}b\r\n\"c\nd\"\ne")
   expect Record(lines[1..], :comma).line == 1
-  expect Record(lines[2..], :comma) == Record { line: 2, cells: ["c\nd"], height: 2 }
+  expect Record(lines[2..], :comma)
+    == Record { line: 2, cells: ["c\nd"], height: 2, has_quoted_cell: true }
   expect Record(lines[4..], :comma).line == 4
 }
 

@@ -57,35 +57,55 @@ pub data Heading {
 }
 
 pub fn Heading.find(lines: [Line], names: ColumnNames) -> Heading fails Problem {
-  purposes = purposes_by_key(names)
-  var scanners = Separator.all.map(separator => Scanner(separator))
+  wanted = Wanted { names, purposes: purposes_by_key(names) }
 
-  // Every line is tried, so that a stray quote in a title can't hide the heading.
-  for start, line in lines {
+  // Where a title ends depends on the separator, which only the heading shows. So all are tried.
+  var scanners = Separator.all.map(separator => Scanner(separator))
+  for at, line in lines {
     if line.bytes.utf8() is none { fail Fault.not_utf8.problem(line.number) }
     for edit scanner in scanners {
-      record = scanner.record_at(lines, start)
-      keys = record.cells.map(cell => key_of(cell))
-      found = group_columns(keys, purposes)
-      if Purpose.all.any(purpose => names.given(purpose) is not none and not found.has(purpose)) {
-        continue
-      }
+      if scanner.end == at { _ = scanner.advance(lines) }
+    }
 
-      columns = choose_columns(found, record) else continue
-      if record.fault is some(fault) { fail fault.problem(record.line) }
-      is_guessed = columns.is_outline and names.outline is none
-      return Heading {
-        start,
-        end: start + record.height,
-        separator: scanner.separator,
-        keys,
-        columns,
-        likely_level: if is_guessed { find_likely_level(record, purposes) } else { none },
+    while scanners.find_where(one => one.start == at and wanted.is_met_by(one.row)) is some(first) {
+      found = scanners.remove(first)
+      end = at + found.row.height
+      if not scanners.any(other => is_at_quoted_title(other, end, lines, wanted)) {
+        return Heading(found, wanted)
       }
     }
   }
 
   fail no_heading(names)
+}
+
+// Whether one of the scanner's rows from here to the line `end` has cells in quotes, and is above a
+// heading. What looks like a heading there with another separator is then only a title's text.
+fn is_at_quoted_title(take scanner: Scanner, end: Int, lines: [Line], wanted: Wanted) -> Bool {
+  var is_quoted = false
+  while not wanted.is_met_by(scanner.row) {
+    if scanner.row.has_quoted_cell and scanner.row.fault is none { is_quoted = true }
+    if not is_quoted and scanner.end >= end { return false }
+    if not scanner.advance(lines) { return false }
+  }
+
+  is_quoted
+}
+
+fn Heading.new(scanner: Scanner, wanted: Wanted) -> Heading fails Problem {
+  row = scanner.row
+  columns = choose_columns(wanted.columns_in(row), row)
+  if row.fault is some(fault) { fail fault.problem(row.line) }
+
+  is_guessed = columns.is_outline and wanted.names.outline is none
+  Heading {
+    start: scanner.start,
+    end: scanner.end,
+    separator: scanner.separator,
+    keys: row.cells.map(cell => key_of(cell)),
+    columns,
+    likely_level: if is_guessed { find_likely_level(row, wanted.purposes) } else { none },
+  }
 }
 
 fn find_likely_level(row: Record, purposes: Map<Text, List<Purpose>>) -> Text? {
@@ -123,21 +143,32 @@ fn purposes_by_key(names: ColumnNames) -> Map<Text, List<Purpose>> {
 
 type ColumnGroups = Map<Purpose, List<Size>>
 
-fn group_columns(keys: [Text], purposes: Map<Text, List<Purpose>>) -> ColumnGroups {
+// The names that a heading is known by.
+type Wanted { names: ColumnNames, purposes: Map<Text, List<Purpose>> }
+
+fn Wanted.columns_in(self, row: Record) -> ColumnGroups {
   var found = Map<Purpose, List<Size>>()
-  for column, key in keys {
-    named = purposes.get(key) else continue
+  for column, cell in row.cells {
+    named = @purposes.get(key_of(cell)) else continue
     for purpose in named { found.get_or_insert(purpose, []).push(column) }
   }
 
   found
 }
 
-// Returns none if the row lacks a column that every table needs.
-fn choose_columns(found: ColumnGroups, row: Record) -> Columns? fails Problem {
-  nesting = if found.has(:level) { Purpose.level } else { Purpose.outline }
-  if not [nesting, :part, :quantity].all(purpose => found.has(purpose)) { return none }
+// Whether the row has each column that every table needs, and each that the caller named.
+fn Wanted.is_met_by(self, row: Record) -> Bool {
+  found = @columns_in(row)
+  [nesting_in(found), :part, :quantity].all(purpose => found.has(purpose))
+    and Purpose.all.all(purpose => @names.given(purpose) is none or found.has(purpose))
+}
 
+fn nesting_in(found: ColumnGroups) -> Purpose {
+  if found.has(:level) { :level } else { :outline }
+}
+
+fn choose_columns(found: ColumnGroups, row: Record) -> Columns fails Problem {
+  nesting = nesting_in(found)
   for purpose in [nesting, :part, :quantity, :description, :unit] {
     if found.get(purpose) is some([one, other, ..]) {
       explanation =

@@ -50,10 +50,9 @@ pub fn parse_table(report: [u8], options: TableOptions) -> Outline fails Problem
 
 fn find_declaration(titles: [Line], separator: Separator) -> Declaration? fails Problem {
   var found: Declaration? = none
-  var scanner = Scanner(separator), at: Size = 0
-  while at < titles.size {
-    record = scanner.record_at(titles, at)
-    at += if record.fault is none { record.height } else { 1 }
+  var scanner = Scanner(separator)
+  while scanner.advance(titles) {
+    record = scanner.row
     text = record.only_text() else continue
     convention = parse_declaration(text) else continue
     first = found else Declaration { convention, line: record.line }

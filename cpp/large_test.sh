@@ -70,3 +70,10 @@ awk 'BEGIN {
   print "Level,Part,Qty\n0,X,2"
 }' >"$work/titles"
 [ "$("$planner" totals "$work/titles" --table | cut -f2)" = 2 ]
+
+# Each of these titles holds what would be a heading with another separator.
+awk 'BEGIN {
+  for (n = 0; n < 100000; n++) print "\"a\nLevel;Part;Qty\nLevel\tPart\tQty\n\",,"
+  print "Level,Part,Qty\n0,X,2"
+}' >"$work/titles"
+[ "$("$planner" totals "$work/titles" --table | cut -f2)" = 2 ]

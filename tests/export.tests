@@ -87,7 +87,7 @@ data Table { text: Text = "", line_of_row: List<Int> = [] }
 
 fn Export.table(self, rows: [Row]) -> Table {
   var sheet = Table {}, outline = List<Int>()
-  if @has_title { sheet.text.add("\u{feff}\"Acme, Köln;\tPart Qty\n") }
+  if @has_title { sheet.text.add(stray_title + "\n") }
   sheet.text.add(@heading() + @line_end.written)
   for at, row in rows {
     for (filler, place) in @fillers.filter_map(drawn => drawn) {
@@ -112,7 +112,22 @@ fn Export.table(self, rows: [Row]) -> Table {
     sheet.text.add(@joined(cells, clutter => clutter.written) + @line_end.written)
   }
 
+  // If a later quote would close the title's, that's a wrapped cell, so the title is closed here.
+  if @has_title and @closes_a_quote(sheet.text[stray_title.size..]) {
+    sheet.text.insert(stray_title.size, `"`)
+  }
+
   sheet
+}
+
+const stray_title = "\u{feff}\"Acme, Köln;\tPart Qty"
+
+// Whether the first quote that isn't doubled has only spaces after it in its cell.
+fn Export.closes_a_quote(self, text: Str) -> Bool {
+  single = text.replace(`""`, "")
+  var rest = single.cut('"').1 else return false
+  for end in [@separator.written, "\n", "\r", "\u{c}"] { rest = rest.cut_text(end).0 }
+  unicode.trim(rest).is_empty()
 }
 
 fn Export.filler(self, filler: Filler) -> Text {

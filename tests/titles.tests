@@ -31,6 +31,28 @@ test "a wrapped title doesn't get a sound table refused" {
   expect outcome([wrapped, `",x",Level,Part,Qty`, ",0,A,1", ",1,B,2"]) == "B 2"
 }
 
+test "a heading's names in a well-quoted title aren't the heading, whatever separates them" {
+  names = "Level,Part,Qty".replace(",", each(",", ";", "\t"))
+  title = each("\"Columns:\n{names}\n\",,,", "Acme,\"x;{names};\",,")
+  expect outcome([title, "Level,Qty,Part,UOM", "0,1,A,", "1,2,B,m"]) == "B 2"
+}
+
+test "a quote that would only open a cell with another separator hides nothing" {
+  expect outcome([`Acme,"Draft`, "Level;Part;Qty;Size", `0;A;1;26"`, "1;B;2;"]) == "B 2"
+}
+
+test "a badly quoted title is skipped, and the well-quoted one below it" {
+  title = each(`"Acme`, `"Acme" Cycles`, "\"Acme\nCycles\" Ltd")
+  lines = [
+    title,
+    "\"Was\nLevel,Qty,Part\n\",,",
+    "Quantities: total",
+    "Level,Part,Qty",
+    "0,W,2\n1,X,6",
+  ]
+  expect outcome(lines) == "X 6"
+}
+
 table Separator | written: Str {
   tab           | "\t"
   comma         | ","
