@@ -1,10 +1,10 @@
 # Notes
 
 ## Open questions
-- **What should leaving out zeros do to an assembly that holds nothing else?** With nothing under it,
-  `KIT 1` would read back as a basic part to be ordered, and a list of only zeros wouldn't read back
-  at all. Rules 1 and 11 forbid both, so those zeros are still written. The assembly could be left
-  out too, but its own line isn't 0, and its parent might then be empty in turn.
+- **Should a table be refused if a wrapped title holds a copy of its heading?** That's what a stray
+  quote in a title looks like when an inch mark on the first page closes it. The table is then read
+  from its second page's heading, and the first page is lost with no warning. Refusing it would break
+  rule 17, so it's read, and README.md gives the limit.
 
 ## Rules that must always hold
 1. However a list is rewritten, I need exactly as much of every basic part as before. Nothing is
