@@ -223,9 +223,10 @@ auto list = parts::PartsList::from_table("Stufe;Menge;Part\n0;1;A\n1;0,5;GLUE\n"
 
 ## What's proved
 The proofs start from a report's *rows*. **Reading the text as rows is only tested:** which lines are
-skipped, any `Quantities:` line, and each row's level, part number, quantity, unit and "see above".
-So a misread line can still give a wrong total. Given the levels, it's proved that a row's parent is
-the nearest row above with a lower level, though storing that in the row is only tested.
+skipped, any `Quantities:` line, and each row's level, part number, quantity, unit, description and
+"see above". So a misread line can still give a wrong total. Given the levels, it's proved that a
+row's parent is the nearest row above with a lower level, though storing that in the row is only
+tested.
 
 The rules below hold for every call that ends in an answer or a `Problem`. They're about exact values.
 Spelling those as text, in a written line or an amount's `text`, is only tested, and so is the C++
@@ -256,9 +257,13 @@ interface. A *listing* is one place where a report shows what's in an assembly.
   says "see above". Every line has the right level, and the exact quantity for the convention, and the
   report is within `max_bytes` (core/writer.stet). That a report which would fit is never refused is
   only tested.
+- **Descriptions.** If a basic part's written line has a description, that comes from a row that puts
+  the part in the same assembly, or at the top level if the line is there (core/description.stet).
+  That it has one when it should, which row it's from, and an assembly's line are only tested.
 - **Leaving out zeros.** If you ask for it, just the lines whose quantity is 0 are left out, except
   that an assembly or a top level that has only zeros keeps them. The other lines keep their order,
-  levels and quantities, and as much of every part is needed as before (core/structure.stet).
+  levels, quantities and descriptions, and as much of every part is needed as before
+  (core/structure.stet).
 
 ## What's checked at run time
 If one of these checks fails, the call throws, and returns nothing.
@@ -296,6 +301,7 @@ all that cover:
   tests/export.tests generates such tables.
 - That leaving out zeros gives the text of the whole report with just those lines struck out
   (tests/zeros.tests).
+- Which row's description each line is written with (tests/description.tests).
 - The order of parts and components, each part's description and `line`, the lines of the other
   problems, and every message.
 - That 0 of an assembly on a line other than its definition is always refused, and that `write` only

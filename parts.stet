@@ -6,7 +6,7 @@ import ./core/catalog { Catalog }
 import ./core/choice { Reading, combine_choices, interpret }
 import ./core/columns
 import ./core/convention as conventions
-import ./core/fidelity { is_true_to, reading_is_true }
+import ./core/fidelity { has_own_words, is_true_to, reading_is_true, words_are_own }
 import ./core/level
 import ./core/outline { Outline }
 import ./core/problem as problems
@@ -71,6 +71,7 @@ spec fn PartsList.is_read_from(self, outline: Outline, chosen: Convention?) -> B
   every used: Convention {
     if @reading.is_by(used) {
       is_true_to(@reading.structure, outline.rows, used)
+        and has_own_words(@reading.structure, outline.rows)
         and (chosen is none or chosen == used)
         and (outline.declaration is none or outline.declaration?.convention == used)
     }
@@ -98,9 +99,12 @@ fn PartsList.new(take outline: Outline, chosen: Convention?) -> PartsList fails 
 
   reading = interpret(catalog, convention)
   prove every used: Convention {
-    if reading.is_by(used) { is_true_to(reading.structure, rows, used) }
+    if reading.is_by(used) {
+      is_true_to(reading.structure, rows, used) and has_own_words(reading.structure, rows)
+    }
   } by {
     reading_is_true(rows, catalog, reading.structure, used)
+    words_are_own(rows, catalog, reading.structure, used)
   }
 
   PartsList { reading }

@@ -2,7 +2,7 @@
 
 import graph { Cycle, Graph }
 import ./cycle { contains_itself, shows_cycle }
-import ./description { Descriptions, describe_lines }
+import ./description { Descriptions, describe_lines, keep_to_own_words }
 import ./listing {
   Contents, Gathered, Listing, PartId, gather, has_a_row_inside, is_assembly, is_gathered,
   is_well_nested,
@@ -43,6 +43,7 @@ spec fn is_divisible(listing: Listing) -> Bool {
 // Whether the catalog has just what these rows say, with nothing lost or added.
 pub spec fn Catalog.is_made_from(self, rows: [Row]) -> Bool {
   is_gathered(@top_level, @listings, rows, @parts.map(part => part.number))
+    and keep_to_own_words(@descriptions, rows, @parts, @listings)
 }
 
 // Whether the rows have this problem, so that a sound report is never refused.

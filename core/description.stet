@@ -10,6 +10,49 @@ import ./units { Unit, unit_of }
 // all the lines would make a long report much slower to read.
 pub type Descriptions = Map<PartId?, Map<PartId, Text>>
 
+// Whether the row puts this part directly inside this assembly, or at the top level for none.
+// `numbers` has each part's number.
+spec fn puts(row: Row, part: PartId, assembly: PartId?, rows: [Row], numbers: [Text]) -> Bool {
+  numbers.get(part) == row.entry.number and match (row.parent, assembly) {
+    (some(at), some(id)) => rows.get(at) is some(parent) and numbers.get(id) == parent.entry.number
+    (none, none) => true
+    else => false
+  }
+}
+
+// Whether a line has no words, or those of a row that puts its part in its assembly.
+pub spec fn are_own_words(
+  words: Text,
+  part: PartId,
+  assembly: PartId?,
+  rows: [Row],
+  numbers: [Text],
+) -> Bool {
+  opaque
+  words.is_empty() or any row in rows {
+    puts(row, part, assembly, rows, numbers)
+      and (words == row.entry.description or words == in_quotes(row.entry.description))
+  }
+}
+
+// Whether each basic part's line has its own words.
+pub spec fn keep_to_own_words(
+  descriptions: Descriptions,
+  rows: [Row],
+  parts: [CatalogPart],
+  listings: [Listing],
+) -> Bool {
+  opaque
+  every assembly, lines in descriptions {
+    every id, words in lines {
+      if parts.get(id) is some(part) and listings.get(part.definition) is some(definition) {
+        not definition.contents.is_empty()
+          or are_own_words(words, id, assembly, rows, parts.map(each_part => each_part.number))
+      }
+    }
+  }
+}
+
 // `rows_by_number` has the positions of each part's rows, in the order of `parts`.
 pub fn describe_lines(
   rows: [Row],
@@ -17,9 +60,14 @@ pub fn describe_lines(
   parts: [CatalogPart],
   listings: [Listing],
 ) -> Descriptions {
+  proved require rows_by_number.keys() == parts.map(part => part.number)
+  claim keep_to_own_words(result, rows, parts, listings)
+
   var descriptions = Map<PartId?, Map<PartId, Text>>()
   var first_units = List<Unit?>.filled(parts.size, none)
-  for assembly, best in best_rows(rows, parts_of_rows(rows, rows_by_number)) {
+  for assembly, best in best_rows(rows, rows_by_number) {
+    invariant keep_to_own_words(descriptions, rows, parts, listings)
+
     var lines = Map<PartId, Text>()
     for id, choice in best {
       (part, own) = (parts[id], rows[choice.row].entry.description)
@@ -34,15 +82,6 @@ pub fn describe_lines(
   descriptions
 }
 
-fn parts_of_rows(rows: [Row], rows_by_number: Map<Text, List<Size>>) -> List<PartId> {
-  var found = List<PartId>.filled(rows.size, 0)
-  for id in 0..rows_by_number.size {
-    for at in rows_by_number.value_at(id) { found[at] = id }
-  }
-
-  found
-}
-
 // A row that isn't 0 outranks one that is, then one with a unit, and then one with a description.
 type Rank = (Bool, Bool, Bool)
 
@@ -53,7 +92,20 @@ fn rank_of(entry: Entry) -> Rank {
 data Choice { row: Size, rank: Rank }
 
 // Of the rows that put a part in an assembly, returns the first with the highest rank.
-fn best_rows(rows: [Row], part_of_row: [PartId]) -> Map<PartId?, Map<PartId, Choice>> {
+fn best_rows(
+  rows: [Row],
+  rows_by_number: Map<Text, List<Size>>,
+) -> Map<PartId?, Map<PartId, Choice>> {
+  claim every assembly, choices in result {
+    every id, choice in choices {
+      rows.get(choice.row) is some(row) and puts(row, id, assembly, rows, rows_by_number.keys())
+    }
+  }
+
+  part_of_row = rows.map(row => {
+    rows_by_number.position(row.entry.number) else panic("each row's part has been gathered")
+  })
+
   var best = Map<PartId?, Map<PartId, Choice>>()
   for at, row in rows {
     assembly = row.parent.map(parent => part_of_row[parent])

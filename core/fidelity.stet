@@ -3,7 +3,8 @@
 import ./catalog { Catalog }
 import ./conflict { fits }
 import ./convention { Convention }
-import ./listing { Contents, is_contents, is_listing, is_usage, rows_inside, sum_of }
+import ./description { are_own_words }
+import ./listing { Contents, PartId, is_contents, is_listing, is_usage, rows_inside, sum_of }
 import ./outline { Row }
 import ./quantity { scales_alike }
 import ./ratio { Ratio }
@@ -130,4 +131,56 @@ proof fn components_are_listed(
   require are_components(components, contents, count), is_contents(contents, rows, parent, numbers)
   require numbers.size <= Size.max_items(), every row in rows { numbers.has(row.entry.number) }
   claim are_listed(components, count, rows, parent, numbers)
+}
+
+// Whether no basic part's line has words from anywhere but its rows in that line's assembly.
+pub spec fn has_own_words(structure: Structure, rows: [Row]) -> Bool {
+  opaque
+  have_own_words(structure.top_level, none, structure, rows) and every id, part in structure.parts {
+    have_own_words(part.components, Size.of(id), structure, rows)
+  }
+}
+
+spec fn have_own_words(
+  components: [Component],
+  assembly: PartId?,
+  structure: Structure,
+  rows: [Row],
+) -> Bool {
+  numbers = structure.parts.map(part => part.number)
+  every component in components {
+    if structure.parts.get(component.part) is some(part) and part.components.is_empty() {
+      are_own_words(component.description, component.part, assembly, rows, numbers)
+    }
+  }
+}
+
+pub proof fn words_are_own(
+  rows: [Row],
+  catalog: Catalog,
+  structure: Structure,
+  convention: Convention,
+) {
+  require catalog.is_made_from(rows), structure.is_built_from(catalog, convention)
+  claim has_own_words(structure, rows)
+
+  numbers = structure.parts.map(part => part.number)
+  prove numbers == catalog.parts.map(part => part.number)
+  prove every id, part in structure.parts {
+    part.components.is_empty() == catalog.listings[catalog.parts[id].definition].contents.is_empty()
+  } by {
+    contents = catalog.listings[catalog.parts[id].definition].contents
+    prove if part.components.size > 0 { contents.has(part.components[0].part) }
+    prove if contents.size > 0 {
+      any component in part.components { component.part == contents.key_at(0) }
+    }
+  }
+
+  prove every id, part in structure.parts {
+    every assembly: PartId? {
+      if part.components.is_empty() {
+        are_own_words(catalog.description(assembly, id), id, assembly, rows, numbers)
+      }
+    }
+  }
 }

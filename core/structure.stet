@@ -32,12 +32,26 @@ pub type Structure {
 pub spec fn Structure.is_built_from(self, catalog: Catalog, convention: Convention) -> Bool {
   opaque
   are_components(@top_level, catalog.top_level, Ratio.one())
+    and @is_worded_by(catalog)
     and @parts.size == catalog.parts.size
     and every id, part in @parts {
       listing = catalog.listings[catalog.parts[id].definition]
       part.number == catalog.parts[id].number
         and are_components(part.components, listing.contents, convention.count(listing.quantity))
     }
+}
+
+// Whether each line has the words that the catalog has for it.
+pub spec fn Structure.is_worded_by(self, catalog: Catalog) -> Bool {
+  opaque
+  are_worded(@top_level, catalog, none)
+    and every id, part in @parts { are_worded(part.components, catalog, Size.of(id)) }
+}
+
+spec fn are_worded(components: [Component], catalog: Catalog, assembly: PartId?) -> Bool {
+  every component in components {
+    component.description == catalog.description(assembly, component.part)
+  }
 }
 
 // Whether `contents` is `count` times these components.
@@ -75,6 +89,7 @@ fn components_of(
   convention: Convention,
 ) -> List<Component> {
   claim are_components(result, contents, convention.count(parent))
+  claim are_worded(result, catalog, assembly)
 
   contents.map((part, usage) => {
     quantity = convention.in_one_parent(usage.quantity, parent)
