@@ -77,7 +77,8 @@ int main() {
 `parts()` gives each assembly once, with what goes into one of it. A list never changes, so threads
 can share one.
 
-A million lines, plain or in a table, take about 4 s and 1 GB to read, and writing takes up to twice as long again.
+A million lines, plain or in a table, take about 4 s and 1 GB to read, or 1.6 GB if each is a
+different assembly, and writing takes up to twice as long again.
 `write` refuses to go over its `max_bytes`, which is 64 MiB unless you change it. That isn't a limit
 on memory: `write` reads its report back, which can take 2 GB for 25 MB of short lines. For reports
 that you don't trust, give the constructor a `max_memory` too. Nothing limits a call's time, and a
