@@ -1,37 +1,28 @@
 # Notes
 
-## Open questions
-- **Should a table be refused if a wrapped title holds a copy of its heading?** That's what a stray
-  quote in a title looks like when an inch mark on the first page closes it. The table is then read
-  from its second page's heading, and the first page is lost with no warning. Refusing it would break
-  rule 17, so it's read, and README.md gives the limit.
-
 ## Rules that must always hold
-1. However a list is rewritten, I need exactly as much of every basic part as before. Nothing is
-   rounded, and nothing overflows.
+1. Whatever is read, from a plain report or a table, can be rewritten. What's written reads back,
+   with exactly as much of every basic part. Nothing is rounded, and nothing overflows.
 2. If the quantities could be per parent or totals, and it makes a difference, I'm asked. The
    library never guesses.
 3. A convention that a repeated assembly contradicts is never used, even if I choose it.
-4. An assembly that contains itself is refused, and I'm told the lines.
-5. An assembly with two conflicting definitions is refused, and I'm told the lines.
-6. An abbreviated report lists each assembly's contents once, and an expanded one lists them at
+4. An assembly that contains itself, or has two conflicting definitions, is refused, and I'm told
+   the lines.
+5. An abbreviated report lists each assembly's contents once, and an expanded one lists them at
    every use.
-7. A damaged, deep or very repetitive report gives me an answer or an error, and not a crash.
-8. Wherever the pages break, I get the same assemblies and totals, or the same problem about the
+6. A damaged, deep or very repetitive report gives me an answer or an error, and not a crash.
+7. Wherever the pages break, I get the same assemblies and totals, or the same problem about the
    same rows.
-9. In a plain report, a line with a number after its quantity is only read if wide gaps set the
+8. In a plain report, a line with a number after its quantity is only read if wide gaps set the
    quantity apart.
-10. Quantities in two different units are never added together. A unit is a listed one, or any
-    other text in a table's unit cell.
-11. Every report that the library writes reads back, with exactly as much of every basic part.
-12. A table that's accepted gives the same assemblies and totals as a plain report of the same rows,
+9. Quantities in two different units are never added together. A unit is a listed one, or any other
+   text in a table's unit cell.
+10. A table that's accepted gives the same assemblies and totals as a plain report of the same rows,
     whatever its separator, column order or ignored columns.
-13. Whatever is read from a table can be rewritten.
-14. Unless I ask for zeros to be left out, they're written like any other line.
-15. When zeros are left out, the lines that are written keep their order, levels, quantities and
-    descriptions. The list itself still has its zeros.
-16. A basic part's line is never written with words from its rows in another assembly.
-17. Well-quoted titles never change which columns are read, or hide a stated convention.
+11. Well-quoted titles never change which columns are read, or hide a stated convention.
+12. When zeros are left out, the lines that are written keep their order, levels, quantities and
+    descriptions. A part whose lines are all left out counts as 0, and the list still has its zeros.
+13. A basic part's line is never written with words from its rows in another assembly.
 
 ## Other rules
 - One report has one convention. A report that fits neither convention throughout is refused.
@@ -40,15 +31,11 @@
 - Totals are for the top line's quantity. Under `BIKE 10`, a total of 20 wheels is 2 for each bike.
 - Part numbers are compared exactly, so `wheel` and `WHEEL` are two parts.
 - A report may have several top-level parts. Its totals cover all of them.
-- Lines for the same part in one assembly are added up, and written as one line.
 - Two listings of an assembly agree whatever the order of their lines.
-- The caller has to choose if the conventions give different assemblies, even with the same totals.
 - "see above" is accepted if the definition is below, or is of a basic part. It's refused if there's
   no definition, or if the line has contents too. Any punctuation may touch its two words, and text
   after them is dropped.
 - A basic part may have a quantity of 0. An assembly may not.
-- When zeros are left out, an assembly that has only zeros keeps all of them, and so does a top level
-  that has only zeros. A part whose lines are all left out counts as 0 in rules 1 and 11.
 - The list gives each part one description, which is that of its first row with a unit, or else the
   first that has one. Comments, headings and page lines aren't written back.
 - A plain heading has to name the level if there is one, then the part, and then the quantity. One
@@ -61,9 +48,10 @@
 - A page line's N and M are whole words, so `Page 2.5`, `Page 2,` and `Sheet 2 of 3mm` aren't page
   lines.
 - A level may not jump by more than one, or be lower than the first part's.
-- In a plain report, indenting by spaces alone is refused, and so are levels such as `1.2` or `002`.
-  An unindented part number like those needs quotes if its description begins with a number, as in
-  `"1.2"  4  12 mm bolt`.
+- In a plain report, indenting by spaces alone is refused.
+- Unless the first part has a level number of one or two digits, a plain line is refused if it begins
+  with a word such as `1.2` or `002`, and its third word could be a quantity. A part number like
+  that needs quotes, as in `"1.2"  4  12 mm bolt`, unless dots come before it.
 - A second number still counts if "see above" touches it, as in `WHEEL 1 500(see above)`. A line
   that has another problem too, such as its level, is refused for that one.
 - A form feed ends a row as a line end does, but doesn't count in line numbers.
