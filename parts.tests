@@ -1,3 +1,5 @@
+import ./tests/helpers { abbreviated, each_style, in_totals, listed }
+
 const bicycle = """
   Level  Part    Qty   Description
   0      BIKE    1     Touring bicycle
@@ -12,10 +14,6 @@ const bicycle = """
   1      TRAILER 1
   2      WHEEL   2     see above
   """
-
-fn listed(items: [Item]) -> Text {
-  items.map(each_item => "{each_item.amount.text} {each_item.number}").join(", ")
-}
 
 test "a report is read into shared assemblies and totals" {
   list = read_report(bicycle, none)
@@ -59,12 +57,8 @@ test "a convention can only be stated once, before the parts" {
   expect read_report(report, none) fails Problem { kind: :bad_line, lines: [2], .. }
 }
 
-fn options(form: Form, convention: Convention, levels: LevelStyle) -> WriteOptions {
-  WriteOptions { form, convention, levels, max_bytes: 1_000_000 }
-}
-
 test "an abbreviated report lists each assembly once" {
-  expect read_report(bicycle, none).write(options(:abbreviated, :per_parent, :dots)) == """
+  expect read_report(bicycle, none).write(abbreviated) == """
     Quantities: per parent
     BIKE  1  Touring bicycle
     .WHEEL  2  Road wheel
@@ -81,19 +75,19 @@ test "an abbreviated report lists each assembly once" {
 
 test "an expanded report lists an assembly at every use" {
   list = read_report("A 2\n.W 3\n..X 0.5\n.B 5\n..W 1 see above", :per_parent)
-  expect list.write(options(:expanded, :total, :numbers))
+  expect list.write(WriteOptions { ..in_totals, levels: :numbers })
     == "Quantities: total\n0  A  2\n1  W  6\n2  X  3\n1  B  10\n2  W  10\n3  X  5\n"
 }
 
 test "a part number that could be misread is quoted" {
   number = each(`"0"`, `"10"`, `".5IN"`, `"#"`, `"see above"`, `"""A"""`, `" A "`, `"-"`)
   report = "Quantities: total\n{number}  1\n"
-  expect read_report(report, none).write(options(:expanded, :total, :dots)) == report
+  expect read_report(report, none).write(in_totals) == report
 }
 
 test "a report may be exactly max_bytes long, and no longer" {
   list = read_report("X 1", none)
-  exact = WriteOptions { ..options(:expanded, :total, :dots), max_bytes: 23 }
+  exact = WriteOptions { ..in_totals, max_bytes: 23 }
   expect list.write(exact) == "Quantities: total\nX  1\n"
   expect list.write(WriteOptions { ..exact, max_bytes: 22 }) fails Problem { kind: :too_large, .. }
 }
@@ -145,7 +139,7 @@ test "a top-level part called Page survives every way of writing it" {
   list = read_report("\"Page\" 2\n.CLIP 3", :per_parent)
   expect listed(list.totals()) == "6 CLIP"
 
-  report = list.write(options(each(Form.all), each(Convention.all), each(LevelStyle.all)))
+  report = list.write(each_style())
   read_back = read_report(report, none)
   expect listed(read_back.top_level()) == "2 Page"
   expect listed(read_back.parts()[0].components) == "3 CLIP"
@@ -154,8 +148,7 @@ test "a top-level part called Page survives every way of writing it" {
 test "Page and Sheet are part numbers on any other line" {
   list = read_report("BOOK 1\n.Page 40\nSHEET 2 Steel", none)
   expect listed(list.totals()) == "40 Page, 2 SHEET"
-  expect list.write(options(:expanded, :total, :dots))
-    == "Quantities: total\nBOOK  1\n.Page  40\nSHEET  2  Steel\n"
+  expect list.write(in_totals) == "Quantities: total\nBOOK  1\n.Page  40\nSHEET  2  Steel\n"
 }
 
 test "a part is quoted if its line would be a page line once it's rewritten" {
@@ -164,8 +157,7 @@ test "a part is quoted if its line would be a page line once it's rewritten" {
     (`"page" 2/6`, `"page"  1/3`),
     ("Sheet 2.0 of 3 mm steel", `"Sheet"  2  of 3 mm steel`),
   )
-  expect read_report(line, none).write(options(:expanded, :total, :dots))
-    == "Quantities: total\n{rewritten}\n"
+  expect read_report(line, none).write(in_totals) == "Quantities: total\n{rewritten}\n"
 }
 
 test "any other unindented word and number is a top-level part" {
@@ -229,7 +221,7 @@ test "a description that begins with a number needs wide gaps, and survives rewr
   list = read_report("0 A 1\n1 BOLT{each("  ", "\t")}4{each("  ", "\t")}12 mm", none)
   expect listed(list.totals()) == "4 BOLT" and list.parts()[1].description == "12 mm"
 
-  report = list.write(options(each(Form.all), each(Convention.all), each(LevelStyle.all)))
+  report = list.write(each_style())
   read_back = read_report(report, none)
   expect listed(read_back.totals()) == "4 BOLT" and read_back.parts()[1].description == "12 mm"
 }

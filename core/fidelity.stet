@@ -4,7 +4,7 @@ import ./catalog { Catalog }
 import ./conflict { fits }
 import ./convention { Convention }
 import ./description { are_own_words }
-import ./listing { Contents, PartId, is_contents, is_listing, is_usage, rows_inside, sum_of }
+import ./listing { Contents, PartId, is_contents, rows_inside, sum_of }
 import ./outline { Row }
 import ./quantity { scales_alike }
 import ./ratio { Ratio }

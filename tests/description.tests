@@ -2,18 +2,10 @@
 
 import random
 import ../parts { TableOptions, WriteOptions, read_report, read_table }
+import ./helpers { abbreviated, expanded, options_for }
 import ./judge { judge }
 import ./number { whole }
 import ./product { Line, Product, Sketch, Style, printed, without_zeros }
-
-const abbreviated = WriteOptions {
-  form: :abbreviated,
-  convention: :per_parent,
-  levels: :dots,
-  max_bytes: 1_000_000,
-}
-
-const expanded = WriteOptions { ..abbreviated, form: :expanded }
 
 test "a part's lines in two assemblies keep their own descriptions" {
   list = read_report(
@@ -132,8 +124,8 @@ test "every line is written with the words of its own rows, in any of its assemb
   }
 
   list = read_report(printed(rows, from), from.convention)
-  expect list.write(to.options()).cut('\n').1 == printed(lines, to)
-  expect list.write(WriteOptions { ..to.options(), omits_zeros: true }).cut('\n').1
+  expect list.write(options_for(to)).cut('\n').1 == printed(lines, to)
+  expect list.write(WriteOptions { ..options_for(to), omits_zeros: true }).cut('\n').1
     == printed(without_zeros(lines), to)
 
   for part in list.parts() {

@@ -4,17 +4,12 @@
 import random
 import unicode
 import ../parts {
-  ColumnNames, Convention, Item, PartsList, Problem, TableOptions, read_report, read_table,
+  ColumnNames, Convention, PartsList, Problem, TableOptions, read_report, read_table,
 }
+import ./helpers { Separator, findings, listed, options_for }
 import ./product { Flaws, Line, Sketch, Style, printed, with_flaws }
 
 data Row { level: Int, part: Text, quantity: Text, unit: Text = "", description: Text = "" }
-
-table Separator | written: Str {
-  tab           | "\t"
-  comma         | ","
-  semicolon     | ";"
-}
 
 table LineEnd     | written: Str {
   line_feed       | "\n"
@@ -139,19 +134,6 @@ fn Export.filler(self, filler: Filler) -> Text {
   }
 }
 
-fn listed(items: [Item]) -> List<Text> { items.map(item => "{item.amount.text} {item.number}") }
-
-// What a caller learns from a report, with each line number changed by `renumber`.
-fn findings(read: fn() -> PartsList fails Problem, renumber: fn(Int) -> Int) -> Text {
-  list = read() catch problem {
-    return "{problem.kind.name} in lines {Set.of(problem.lines.map(renumber)).keys()}"
-  }
-
-  parts = list.parts()
-    .map(part => (part.number, part.description, renumber(part.line), listed(part.components)))
-  "{list.convention()?.name else "either"} {listed(list.top_level())} {listed(list.totals())} {parts}"
-}
-
 fn expect_same(layout: Export, rows: [Row], plain: Str, chosen: Convention?) {
   sheet = layout.table(rows)
   expect findings(() => read_table(sheet.text, layout.options(), chosen), line => line)
@@ -264,7 +246,7 @@ test "whatever is read from a table can be rewritten, and keeps its parts" (
       continue
     }
 
-    read_back = read_report(list.write(to.options()), none)
+    read_back = read_report(list.write(options_for(to)), none)
     expect read_back.totals() == list.totals() and contents(read_back) == contents(list)
   }
 }
@@ -283,13 +265,13 @@ test "however a part's rows in several assemblies are worded, its lines read bac
           Row { level: 1, part: "X", quantity: "2", unit, description: other },
         ]
         list = read_table(layout.table(rows).text, layout.options(), :total) catch _ { continue }
-        expect listed(read_report(list.write(to.options()), none).totals()) == ["3 X"]
+        expect listed(read_report(list.write(options_for(to)), none).totals()) == "3 X"
       }
     }
   }
 }
 
-fn contents(list: PartsList) -> List<(Text, List<Text>)> {
+fn contents(list: PartsList) -> List<(Text, Text)> {
   list.parts().map(part => (part.number, listed(part.components))).sorted()
 }
 
@@ -357,6 +339,6 @@ test "a part's rows are added just when no two have different units" (
   if Set.of(wordings.map(wording => "{wording.unit}").filter(unit => unit != "")).size > 1 {
     expect read_table(report, layout.options(), none) fails Problem { kind: :conflict, .. }
   } else {
-    expect listed(read_table(report, layout.options(), none).totals()) == ["{rows.size} W"]
+    expect listed(read_table(report, layout.options(), none).totals()) == "{rows.size} W"
   }
 }

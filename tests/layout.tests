@@ -4,6 +4,7 @@
 import ../parts {
   LevelStyle, PartsList, Problem, TableOptions, WriteOptions, read_report, read_table,
 }
+import ./helpers { in_totals, listed }
 
 // The part numbers are digits, since those can pass for any other column.
 data Row { level: Int, outline: Text, item: Int, part: Int, quantity: Int }
@@ -15,9 +16,7 @@ const rows: List<Row> = [
   Row { level: 1, outline: "1.2", item: 104, part: 4714, quantity: 3 },
 ]
 
-fn has_right_totals(list: PartsList) -> Bool {
-  list.totals().map(item => "{item.amount.text} {item.number}") == ["72 4713", "3 4714"]
-}
+fn has_right_totals(list: PartsList) -> Bool { listed(list.totals()) == "72 4713, 3 4714" }
 
 type Column = level | item | part | qty | description
 
@@ -83,7 +82,7 @@ test "a part number that's like one of those levels can be quoted, and survives 
   number = each("1.", "1.0", "2.1.1", "001", "10.20.30")
   list = read_report("\"{number}\"  2  12 mm bolt", none)
   levels = each(LevelStyle.all)
-  report = list.write(WriteOptions { form: :expanded, convention: :total, levels, max_bytes: 99 })
+  report = list.write(WriteOptions { ..in_totals, levels, max_bytes: 99 })
   expect read_report(report, none).totals() == list.totals()
   expect list.totals()[0].number == number
 }

@@ -2,14 +2,13 @@
 // product itself.
 
 import ../core/outline { Outline }
-import ../parts { Convention, Item, PartsList, Problem, WriteOptions, read_report }
+import ../parts { Convention, PartsList, WriteOptions, read_report }
+import ./helpers { findings, listed, options_for }
 import ./judge { Fault, judge }
 import ./number { whole }
 import ./product { Flaws, Line, Product, Sketch, Style, Use, printed, with_flaws }
 
-fn listed(items: [Item]) -> List<Text> { items.map(item => "{item.amount.text} {item.number}") }
-
-fn listed_uses(uses: [Use]) -> List<Text> { uses.map(use => "{use.quantity} P{use.part}") }
+fn listed_uses(uses: [Use]) -> Text { uses.map(use => "{use.quantity} P{use.part}").join(", ") }
 
 fn expect_to_be(list: PartsList, product: Product) {
   expect listed(list.top_level()) == listed_uses(product.top_level)
@@ -32,7 +31,7 @@ fn expect_verdict(lines: [Line], style: Style, chosen: Convention?) {
   expect list.convention() == convention
   expect list.parts().map(part => part.number) == product.contents.keys().map(part => "P{part}")
   expect_to_be(list, product)
-  expect list.write(style.options()).cut('\n').1 == printed(product.lines(style), style)
+  expect list.write(options_for(style)).cut('\n').1 == printed(product.lines(style), style)
 }
 
 test "a report is read as the product that it came from" (sketch: Sketch, style: Style) {
@@ -46,7 +45,7 @@ test "a report is read as the product that it came from" (sketch: Sketch, style:
 test "any style is rewritten as any other" (sketch: Sketch, from: Style, to: Style) {
   product = sketch.product()
   list = read_report(printed(product.lines(from), from), from.convention)
-  report = list.write(to.options())
+  report = list.write(options_for(to))
   expect report.cut('\n').1 == printed(product.lines(to), to)
   expect_to_be(read_report(report, none), product)
 }
@@ -171,21 +170,21 @@ test "whatever can be read can be rewritten, and keeps its parts" (rows: OddRows
   }
 
   list = read_report(report, :total) catch _ { return }
-  rewritten = list.write(to.options())
+  rewritten = list.write(options_for(to))
   read_back = read_report(rewritten, none)
-  expect read_back.write(to.options()) == rewritten
+  expect read_back.write(options_for(to)) == rewritten
 
   // If a part has several rows, the one that gave its description may not be written, or not first.
   rows_of = Outline.parse(report).rows.group_by(row => row.entry.number)
   repeated = rows_of.filter((_, its_rows) => its_rows.size > 1).keys()
   expect summary(read_back, undescribed: repeated) == summary(list, undescribed: repeated)
 
-  shorter = list.write(WriteOptions { ..to.options(), omits_zeros: true })
+  shorter = list.write(WriteOptions { ..options_for(to), omits_zeros: true })
   expect read_report(shorter, none).totals().filter(item => item.amount.text != "0")
     == list.totals().filter(item => item.amount.text != "0")
 }
 
-fn summary(list: PartsList, undescribed: [Text] = []) -> List<(Text, Text, List<Text>)> {
+fn summary(list: PartsList, undescribed: [Text] = []) -> List<(Text, Text, Text)> {
   list.parts()
     .map(part => {
       description: Text = if undescribed.has(part.number) { "" } else { part.description }
@@ -305,17 +304,6 @@ fn paginated(rows: [Text], breaks: [PageBreak]) -> Printout {
   printout
 }
 
-// What a caller learns from a report, with each line number changed by `renumber`.
-fn findings(report: Str, chosen: Convention?, renumber: fn(Int) -> Int) -> Text {
-  list = read_report(report, chosen) catch problem {
-    return "{problem.kind.name} in lines {Set.of(problem.lines.map(renumber)).keys()}"
-  }
-
-  lines = list.parts().map(part => renumber(part.line))
-  convention = list.convention()?.name else "either"
-  "{convention} {listed(list.top_level())} {listed(list.totals())} {summary(list)} in lines {lines}"
-}
-
 test "wherever the pages break, the answer is the same" (
   document: Document,
   breaks: List<PageBreak>,
@@ -323,8 +311,8 @@ test "wherever the pages break, the answer is the same" (
 ) {
   rows = document.rows()
   printout = paginated(rows, breaks)
-  expect findings(printout.text, chosen, line => line)
-    == findings(rows.join("\n"), chosen, line => printout.line_of_row[line - 1])
+  expect findings(() => read_report(printout.text, chosen), line => line)
+    == findings(() => read_report(rows.join("\n"), chosen), line => printout.line_of_row[line - 1])
 }
 
 test "wherever the pages break, a sound report has its product's totals" (
@@ -396,6 +384,6 @@ test "a part that looks like a page line is kept, however it's marked and rewrit
   list = read_report(report, :per_parent)
   expect list.top_level().map(item => item.number) == ["{number}"]
 
-  read_back = read_report(list.write(to.options()), none)
+  read_back = read_report(list.write(options_for(to)), none)
   expect read_back.top_level() == list.top_level() and summary(read_back) == summary(list)
 }

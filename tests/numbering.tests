@@ -2,47 +2,42 @@
 
 import random
 import ../parts { ColumnNames, PartsList, Problem, TableOptions, read_report, read_table }
-import ./product { Product, Sketch, Style }
-
-// The totals, or else the problem and its lines.
-fn outcome(read: fn() -> PartsList fails Problem) -> Text {
-  list = read() catch problem { return "{problem.kind.name} {problem.lines}" }
-  list.totals().map(item => "{item.number} {item.amount.text}").join(", ")
-}
+import ./helpers { plain_outcome, table_outcome }
+import ./product { Sketch, Style }
 
 fn of_table(report: Str, names: ColumnNames = ColumnNames {}) -> Text {
-  outcome(() => read_table(report, TableOptions { names }, :per_parent))
+  table_outcome(report, TableOptions { names }, :per_parent)
 }
 
-fn of_plain(report: Str) -> Text { outcome(() => read_report(report, :per_parent)) }
+fn of_plain(report: Str) -> Text { plain_outcome(report, :per_parent) }
 
 const bicycle = "Item,BOM Level,Part,Qty\n1,0,BIKE,1\n2,1,WHEEL,2\n3,2,SPOKE,36"
 
 test "a table isn't read as flat if its levels may be in a column that's ignored" {
   expect of_table(bicycle) == "bad_line [1]"
-  expect of_table(bicycle, ColumnNames { outline: "Item" }) == "BIKE 1, SPOKE 36, WHEEL 2"
-  expect of_table(bicycle, ColumnNames { level: "BOM Level" }) == "SPOKE 72"
-  expect of_table("Item,Rev Level,Part,Qty\n1,C,A,1\n1.1,C,B,2") == "B 2"
+  expect of_table(bicycle, ColumnNames { outline: "Item" }) == "1 BIKE, 36 SPOKE, 2 WHEEL"
+  expect of_table(bicycle, ColumnNames { level: "BOM Level" }) == "72 SPOKE"
+  expect of_table("Item,Rev Level,Part,Qty\n1,C,A,1\n1.1,C,B,2") == "2 B"
 }
 
 test "only the word Level or Lvl, in a column that's ignored, casts doubt on a flat table" {
   rows = "1,x,A,1\n2,x,B,2"
   expect of_table("Item,{each("Levels", "Sublevel", "Lvl2", "Notes")},Part,Qty\n{rows}")
-    == "A 1, B 2"
+    == "1 A, 2 B"
 
   names = each(ColumnNames { description: "Level notes" }, ColumnNames { unit: "level NOTES." })
-  expect of_table("Item,Level notes,Part,Qty\n{rows}", names) == "A 1, B 2"
+  expect of_table("Item,Level notes,Part,Qty\n{rows}", names) == "1 A, 2 B"
   expect of_table("Item,Level notes,Part,Qty\n{rows}\nItem,Level notes,Part,Qty") == "bad_line [1]"
   expect of_table("Item,Level notes,Part,Qty") == "empty []"
-  expect of_table("Level,BOM Level,Part,Qty\n1,x,A,1\n1,x,B,2") == "A 1, B 2"
+  expect of_table("Level,BOM Level,Part,Qty\n1,x,A,1\n1,x,B,2") == "1 A, 2 B"
 }
 
 const flat_rows = "1  FRAME  1\n2  SEAT  1\n3  BOLT  4"
 
 test "a plain list isn't read as nested if its heading names no level" {
   expect of_plain("{each("#  Part  Qty", "Part Qty")}\n{flat_rows}") == "bad_level [2]"
-  expect of_plain("{each("Level Part Qty", "# Spares")}\n{flat_rows}") == "BOLT 4"
-  expect of_plain("Part Qty\n0 A 1\n1 B 2") == "B 2"
+  expect of_plain("{each("Level Part Qty", "# Spares")}\n{flat_rows}") == "4 BOLT"
+  expect of_plain("Part Qty\n0 A 1\n1 B 2") == "2 B"
 }
 
 fn message_of(read: fn() -> PartsList fails Problem) -> Text {
@@ -58,10 +53,6 @@ test "a refusal for row numbers says what to change" {
   expect message_of(() => read_report("Part Qty\n{flat_rows}", none))
     == "line 2: 1 could be a row number, since the heading on line 1 names no level. "
       + "If these numbers are levels, begin that heading with Level. If they aren't, remove them"
-}
-
-fn totals_of(product: Product) -> Text {
-  product.totals().map(total => total.words().list().reversed().join(" ")).join(", ")
 }
 
 const expanded = Style { convention: :per_parent, form: :expanded, levels: :numbers }
@@ -88,7 +79,7 @@ test "a table with row numbers and levels has its product's totals, or its headi
 
   report = "Acme\n" + rows.map(row => order.map(column => row[column]).join(",")).join("\n")
   expect of_table(report) == "bad_line [2]"
-  expect of_table(report, ColumnNames { level: name }) == totals_of(sketch.product())
+  expect of_table(report, ColumnNames { level: name }) == sketch.product().totals()
 }
 
 // What may stand above a plain report's first part.
@@ -121,5 +112,5 @@ test "numbers that no heading calls levels are only read as levels from 0, or wi
 
   may_be_row_numbers = first > 0 and not has_dots and preambles.any(above => above.lacks_level)
   expect of_plain(report)
-    == if may_be_row_numbers { "bad_level [3]" } else { totals_of(sketch.product()) }
+    == if may_be_row_numbers { "bad_level [3]" } else { sketch.product().totals() }
 }

@@ -2,7 +2,7 @@
 // of the library's.
 
 import random { Rng }
-import ../parts { Convention, Form, LevelStyle, WriteOptions }
+import ../parts { Convention, Form, LevelStyle }
 import ./number { Number, fraction, whole }
 
 pub const part_count = 6
@@ -65,8 +65,9 @@ fn Product.zeroed(self, uses: [Use], mask: u8) -> List<Use> {
   })
 }
 
-// Adds up a basic part's lines in the expanded report of totals.
-pub fn Product.totals(self) -> List<Text> {
+// Adds up each basic part's lines in the expanded report of totals, and spells them as
+// `2 P1, 6 P3`.
+pub fn Product.totals(self) -> Text {
   var totals = Map<Int, Number>()
   for line in @lines(Style { convention: :total, form: :expanded, levels: :dots }) {
     if @contents[line.part].is_empty() {
@@ -74,7 +75,7 @@ pub fn Product.totals(self) -> List<Text> {
     }
   }
 
-  totals.keys().sorted().map(part => "{totals[part]} P{part}")
+  totals.keys().sorted().map(part => "{totals[part]} P{part}").join(", ")
 }
 
 pub data Line {
@@ -87,10 +88,6 @@ pub data Line {
 }
 
 pub data Style { convention: Convention, form: Form, levels: LevelStyle }
-
-pub fn Style.options(self) -> WriteOptions {
-  WriteOptions { form: @form, convention: @convention, levels: @levels, max_bytes: 1_000_000 }
-}
 
 pub fn Product.lines(self, style: Style) -> List<Line> {
   var lines = List<Line>()

@@ -1,34 +1,11 @@
 // Suppliers' tables, from end to end.
 
-import ../parts {
-  ColumnNames, Convention, Form, LevelStyle, PartsList, Problem, TableOptions, WriteOptions,
-  read_report, read_table,
-}
+import ../parts { ColumnNames, PartsList, Problem, TableOptions, read_report, read_table }
+import ./helpers { abbreviated, each_style, listed, table_outcome }
 
 fn list_of(report: Str) -> PartsList { read_table(report, TableOptions {}, none) }
 
-fn totals_of(list: PartsList) -> Text {
-  list.totals().map(item => "{item.number} {item.amount.text}").join(", ")
-}
-
-// The table's totals, or else the problem and its lines.
-fn outcome(
-  report: [u8],
-  options: TableOptions = TableOptions {},
-  chosen: Convention? = none,
-) -> Text {
-  totals_of(read_table(report, options, chosen)) catch problem {
-    "{problem.kind.name} {problem.lines}"
-  }
-}
-
-fn rewritten(list: PartsList, form: Form, convention: Convention, levels: LevelStyle) -> Text {
-  list.write(WriteOptions { form, convention, levels, max_bytes: 1_000_000 })
-}
-
-fn read_back(list: PartsList) -> PartsList {
-  read_report(rewritten(list, each(Form.all), each(Convention.all), each(LevelStyle.all)), none)
-}
+fn read_back(list: PartsList) -> PartsList { read_report(list.write(each_style()), none) }
 
 const bicycle = """
   Acme Cycles,,,,,
@@ -41,8 +18,8 @@ const bicycle = """
 
 test "a table is read into assemblies, and rewritten as a plain report" {
   list = list_of("{bicycle}\n10,2,WHEEL,,1,\n10,3,SPOKE,,36,pcs")
-  expect list.convention() == :total and totals_of(list) == "SPOKE 108"
-  expect rewritten(list, :abbreviated, :per_parent, :dots) == """
+  expect list.convention() == :total and listed(list.totals()) == "108 SPOKE"
+  expect list.write(abbreviated) == """
     Quantities: per parent
     BIKE  1  EA Touring bicycle
     .WHEEL  2  EA Wheel, 26" road
@@ -51,7 +28,7 @@ test "a table is read into assemblies, and rewritten as a plain report" {
     ..WHEEL  1  see above
 
     """
-  expect outcome("{bicycle}\n10,2,WHEEL,See above,1,") == "must_choose [4, 5]"
+  expect table_outcome("{bicycle}\n10,2,WHEEL,See above,1,") == "must_choose [4, 5]"
 }
 
 test "a part number is its whole cell, wherever the pages break" {
@@ -65,21 +42,22 @@ test "a part number is its whole cell, wherever the pages break" {
   rows.insert(each(1..=4), each("", "Page 2 of 3\n\t\t\t\n{heading}"))
 
   list = list_of(rows.join("\n"))
-  expect totals_of(list) == "DIN 933 4, Page 2 2"
-  expect totals_of(read_back(list)) == "DIN 933 4, Page 2 2"
+  expect listed(list.totals()) == "4 DIN 933, 2 Page 2"
+  expect listed(read_back(list).totals()) == "4 DIN 933, 2 Page 2"
 }
 
 test "a table may have its own names and decimal commas" {
   start = "Stufe;Menge;Sachnummer\n0;1;A\n"
   names = ColumnNames { level: "Stufe", quantity: "Menge", part: "Sachnummer" }
   german = TableOptions { has_decimal_commas: true, names }
-  expect outcome("{start}1;0,5;GLUE", german) == "GLUE 0.5"
-  expect outcome("{start}1;0,5;GLUE", TableOptions { names }) == "bad_line [3]"
-  expect outcome("{start}1;1.500;GLUE", german) == "bad_line [3]"
-  expect outcome("{start}1;0,5;GLUE", TableOptions { has_decimal_commas: true }) == "no_heading []"
+  expect table_outcome("{start}1;0,5;GLUE", german) == "0.5 GLUE"
+  expect table_outcome("{start}1;0,5;GLUE", TableOptions { names }) == "bad_line [3]"
+  expect table_outcome("{start}1;1.500;GLUE", german) == "bad_line [3]"
+  expect table_outcome("{start}1;0,5;GLUE", TableOptions { has_decimal_commas: true })
+    == "no_heading []"
 
-  expect outcome("{start}1;1,500;X\n1;1/3;Y\n1;,5;Z", german) == "X 1.5, Y 1/3, Z 0.5"
-  expect outcome("{start}1;{each("1,500,000", "1.500,5", ",", "1,5/2")};GLUE", german)
+  expect table_outcome("{start}1;1,500;X\n1;1/3;Y\n1;,5;Z", german) == "1.5 X, 1/3 Y, 0.5 Z"
+  expect table_outcome("{start}1;{each("1,500,000", "1.500,5", ",", "1,5/2")};GLUE", german)
     == "bad_line [3]"
 }
 
@@ -109,13 +87,13 @@ test "a row that isn't a part and a quantity is a bad line" {
     "Level,Part,Description",
     "# A comment",
   )
-  expect outcome("Level,Part,Description,Qty\n0,A,,1\n{row}") == "bad_line [3]"
+  expect table_outcome("Level,Part,Description,Qty\n0,A,,1\n{row}") == "bad_line [3]"
 }
 
 test "\"see above\" in a part cell is a bad line, and not a new part" {
   cell = each("WHEEL (see above)", "WHEEL - See Above", "see above")
   report = "Level,Part,Qty\n0,BIKE,1\n1,WHEEL,2\n2,SPOKE,36\n1,KIT,1\n2,{cell},1"
-  expect outcome(report, chosen: :per_parent) == "bad_line [6]"
+  expect table_outcome(report, chosen: :per_parent) == "bad_line [6]"
   expect list_of(report) fails Problem {
     message: `line 6: "see above" belongs in the description, and not in the part number`,
     ..,
@@ -124,30 +102,32 @@ test "\"see above\" in a part cell is a bad line, and not a new part" {
 
 test "the caller may say which of two columns is the quantity" {
   report = "Level,Part,Qty,Quantity\n0,A,1,1\n1,B,2,3"
-  expect outcome(report) == "bad_line [1]"
-  expect outcome(report, TableOptions { names: ColumnNames { quantity: "Quantity" } }) == "B 3"
-  expect outcome(report, TableOptions { names: ColumnNames { quantity: "Quantity", unit: "ME" } })
-    == "no_heading []"
+  expect table_outcome(report) == "bad_line [1]"
+  expect table_outcome(report, TableOptions { names: ColumnNames { quantity: "Quantity" } })
+    == "3 B"
+
+  names = ColumnNames { quantity: "Quantity", unit: "ME" }
+  expect table_outcome(report, TableOptions { names }) == "no_heading []"
 }
 
 test "a row may take several lines, and is named by its first" {
   start = "Level,Part,Description,Qty\n0,A,\"Main\nframe\",1\n1,B,,1\n"
-  expect outcome("{start}2,A,,1") == "contains_itself [2, 4, 5]"
-  expect outcome("{start}2,C,,3") == "C 3"
+  expect table_outcome("{start}2,A,,1") == "contains_itself [2, 4, 5]"
+  expect table_outcome("{start}2,C,,3") == "3 C"
   expect list_of("{start}2,C,,3").parts()[0].description == "Main frame"
-  expect outcome(concat(["{start}2,C,\"Caf\n", [0xe9], "\",3"])) == "bad_line [5]"
+  expect table_outcome(concat(["{start}2,C,\"Caf\n", [0xe9], "\",3"])) == "bad_line [5]"
 }
 
 // The outcome with these levels for A, B and C.
 fn with_levels(levels: Str) -> Text {
   [a, b, c] = levels.split_text("|") else panic("there are three levels")
-  outcome("Level,Part,Qty\n{a},A,1\n{b},B,1\n{c},C,3")
+  table_outcome("Level,Part,Qty\n{a},A,1\n{b},B,1\n{c},C,3")
 }
 
 test with_levels {
-  "0|1|2"                    => "C 3"
-  "01|02|002"                => "B 1, C 3"
-  "0|.1|. . 2"               => "C 3"
+  "0|1|2"                    => "3 C"
+  "01|02|002"                => "1 B, 3 C"
+  "0|.1|. . 2"               => "3 C"
   "0|1|3"                    => "bad_level [3, 4]"
   "1|2|0"                    => "bad_level [2, 4]"
   "0|1|.2"                   => "bad_level [4]"
@@ -161,18 +141,18 @@ test with_levels {
 
 test "an outline may stand in for levels" {
   report = "ITEM NO.,PART NUMBER,QTY.\n1,FRAME,1\n2,WHEEL,2\n2.1,SPOKE,36\n3,SPOKE,6"
-  expect outcome(report) == "must_choose [3, 4]"
-  expect outcome(report, chosen: :per_parent) == "FRAME 1, SPOKE 78"
-  expect outcome("Quantities: total,,\n{report}") == "FRAME 1, SPOKE 42"
+  expect table_outcome(report) == "must_choose [3, 4]"
+  expect table_outcome(report, chosen: :per_parent) == "1 FRAME, 78 SPOKE"
+  expect table_outcome("Quantities: total,,\n{report}") == "1 FRAME, 42 SPOKE"
 
   number = each("1.1", "2.0", "2.1.1", "0", "", "2.", ".1", "2..1", "2.a", "2. 1", "2.-1", "+3")
-  expect outcome(report.replace("2.1", number)) == "bad_level [4]"
+  expect table_outcome(report.replace("2.1", number)) == "bad_level [4]"
 }
 
 test "outline numbers may be padded, huge, repeated or out of order" {
   huge = "99999999999999999999"
   report = "Item,Part,Qty\n{huge},A,1\n0{huge}.20,B,1\n{huge}.020.1,X,2\n{huge}.20,X,3\n7,X,4"
-  expect outcome(report) == "X 9"
+  expect table_outcome(report) == "9 X"
 }
 
 // The rule in the ticket's words. Returns the position of the last row's parent, or -1 for the top.
@@ -191,7 +171,7 @@ fn expect_nesting_after(items: [Text], more: Int) {
     rows = List.filled_by(longer.size, at => "{longer[at]},P{at},1")
     report = "Item,Part,Qty\n{rows.join("\n")}"
     parent = parent_of_last(longer) else {
-      expect outcome(report) == "bad_level [{longer.size + 1}]"
+      expect table_outcome(report) == "bad_level [{longer.size + 1}]"
       continue
     }
 
@@ -207,13 +187,13 @@ test "a row goes inside the nearest row above with fewer numbers, or is refused"
 }
 
 // The outcome with these titles, for rows that fit both conventions.
-fn with_titles(titles: Str) -> Text { outcome("{titles}\nLevel,Part,Qty\n0,W,2\n1,X,6") }
+fn with_titles(titles: Str) -> Text { table_outcome("{titles}\nLevel,Part,Qty\n0,W,2\n1,X,6") }
 
 test with_titles {
-  "Quantities: total"                         => "X 6"
-  "Acme,,\n,\" QUANTITIES:  per parent\","    => "X 12"
-  "\"Acme\nQuantities: total"                 => "X 6"
-  "Quantities: total\nQuantities: total"      => "X 6"
+  "Quantities: total"                         => "6 X"
+  "Acme,,\n,\" QUANTITIES:  per parent\","    => "12 X"
+  "\"Acme\nQuantities: total"                 => "6 X"
+  "Quantities: total\nQuantities: total"      => "6 X"
   "Quantities: total\nQuantities: per parent" => "bad_line [2]"
   "Quantities: total,Rev B"                   => "must_choose [3, 4]"
   "Quantities: total;;"                       => "must_choose [3, 4]"
@@ -223,16 +203,16 @@ test with_titles {
 
 test "a table's stated convention can't be overruled" {
   report = "Acme\nQuantities: total\nLevel,Part,Qty\n0,W,2\n1,X,6"
-  expect outcome(report, chosen: :per_parent) == "wrong_convention [2]"
+  expect table_outcome(report, chosen: :per_parent) == "wrong_convention [2]"
 }
 
 test "a table with no rows is empty" {
-  expect outcome("Level,Part,Qty\n,,\n,Page 1,\nLEVEL, part ,Qty.\n") == "empty []"
+  expect table_outcome("Level,Part,Qty\n,,\n,Page 1,\nLEVEL, part ,Qty.\n") == "empty []"
 }
 
 test "every kind of space in a part number is the same, as in a plain report" {
   list = list_of("Level,Part,Qty\n0,DIN 933,1\n0,DIN\u{a0}933,2\n0,\" DIN\t933 \",4")
-  expect totals_of(read_back(list)) == "DIN 933 7"
+  expect listed(read_back(list).totals()) == "7 DIN 933"
 }
 
 fn screws(one: Str, other: Str) -> Text {
@@ -250,7 +230,7 @@ test "a unit cell is the row's unit, whatever its description says" {
     ("BOX", ""),
     ("", "m³"),
   )
-  expect outcome(screws(one, other)) == "S 6"
+  expect table_outcome(screws(one, other)) == "6 S"
 }
 
 test "quantities in two different units are never added" {
@@ -265,17 +245,17 @@ test "quantities in two different units are never added" {
     ("\"\n\"", "ea"),
   )
   last = if one.has('\n') { 6 } else { 5 }
-  expect outcome(screws(one, other)) == "conflict [3, {last}]"
+  expect table_outcome(screws(one, other)) == "conflict [3, {last}]"
 }
 
 test "a unit column is found under any of its usual names" {
   name = each("Unit of Measure", "Units", "u/m", "UM")
-  expect outcome("Level,Part,Qty,{name}\n0,A,1,EA\n1,H,2,m\n1,K,1,EA\n2,H,50,cm")
+  expect table_outcome("Level,Part,Qty,{name}\n0,A,1,EA\n1,H,2,m\n1,K,1,EA\n2,H,50,cm")
     == "conflict [3, 5]"
 }
 
 test "a row that says \"see above\" has its unit too" {
-  expect outcome("Level,Part,Qty,Unit,Description\n0,S,1,BOX,\n0,S,1,ROLL,see above")
+  expect table_outcome("Level,Part,Qty,Unit,Description\n0,S,1,BOX,\n0,S,1,ROLL,see above")
     == "conflict [2, 3]"
 }
 
@@ -295,5 +275,5 @@ test "\"see above\" doesn't count in a unit cell, even once it's rewritten" {
     "Level,Part,Qty,Unit,Description\n0,A,1,{unit},{description}\n1,B,2,{unit},{description}"
   )
   expect list.parts().all(part => part.description == "{unit} {description}")
-  expect totals_of(read_back(list)) == "B 2"
+  expect listed(read_back(list).totals()) == "2 B"
 }

@@ -1,62 +1,49 @@
 // Whatever is above a table's heading mustn't change how the table is read.
 
-import ../parts { Convention, TableOptions, read_table }
-
-// The table's totals, or else the problem and its lines.
-fn outcome(lines: [Str], chosen: Convention? = none) -> Text {
-  list = read_table(lines.join("\n"), TableOptions {}, chosen) catch problem {
-    return "{problem.kind.name} {problem.lines}"
-  }
-
-  list.totals().map(item => "{item.number} {item.amount.text}").join(", ")
-}
+import ./helpers { Separator, table_outcome }
 
 test "a wrapped title doesn't hide the unit column" {
   title = "\"Acme Cycles,\nLeeds,\",,,,"
-  expect outcome([title, `UOM,Dia",Level,Part,Qty`, ",,0,A,1", "m,,1,H,2", ",,1,K,1", "cm,,2,H,50"])
-    == "conflict [5, 7]"
+  rows = ",,0,A,1\nm,,1,H,2\n,,1,K,1\ncm,,2,H,50"
+  expect table_outcome("{title}\nUOM,Dia\",Level,Part,Qty\n{rows}") == "conflict [5, 7]"
 }
 
 const wrapped = "\"Acme\n\",,,"
 
 test "a wrapped title doesn't hide a stated convention" {
   rows = ",0,A,1\n,1,WHEEL,2\n,2,SPOKE,72"
-  lines = [wrapped, "Quantities: total,,,", `Dia",Level,Part,Qty`, rows]
-  expect outcome(lines) == "SPOKE 72"
-  expect outcome(lines, :per_parent) == "wrong_convention [3]"
+  report = [wrapped, "Quantities: total,,,", `Dia",Level,Part,Qty`, rows].join("\n")
+  expect table_outcome(report) == "72 SPOKE"
+  expect table_outcome(report, chosen: :per_parent) == "wrong_convention [3]"
 }
 
 test "a wrapped title doesn't get a sound table refused" {
-  expect outcome([wrapped, `Level,Dia","Part`, `No.",Qty`, "0,,A,1", "1,,B,2"]) == "B 2"
-  expect outcome([wrapped, `",x",Level,Part,Qty`, ",0,A,1", ",1,B,2"]) == "B 2"
+  expect table_outcome([wrapped, `Level,Dia","Part`, `No.",Qty`, "0,,A,1", "1,,B,2"].join("\n"))
+    == "2 B"
+  expect table_outcome([wrapped, `",x",Level,Part,Qty`, ",0,A,1", ",1,B,2"].join("\n")) == "2 B"
 }
 
 test "a heading's names in a well-quoted title aren't the heading, whatever separates them" {
   names = "Level,Part,Qty".replace(",", each(",", ";", "\t"))
   title = each("\"Columns:\n{names}\n\",,,", "Acme,\"x;{names};\",,")
-  expect outcome([title, "Level,Qty,Part,UOM", "0,1,A,", "1,2,B,m"]) == "B 2"
+  expect table_outcome("{title}\nLevel,Qty,Part,UOM\n0,1,A,\n1,2,B,m") == "2 B"
 }
 
 test "a quote that would only open a cell with another separator hides nothing" {
-  expect outcome([`Acme,"Draft`, "Level;Part;Qty;Size", `0;A;1;26"`, "1;B;2;"]) == "B 2"
+  expect table_outcome([`Acme,"Draft`, "Level;Part;Qty;Size", `0;A;1;26"`, "1;B;2;"].join("\n"))
+    == "2 B"
 }
 
 test "a badly quoted title is skipped, and the well-quoted one below it" {
   title = each(`"Acme`, `"Acme" Cycles`, "\"Acme\nCycles\" Ltd")
-  lines = [
+  report = [
     title,
     "\"Was\nLevel,Qty,Part\n\",,",
     "Quantities: total",
     "Level,Part,Qty",
     "0,W,2\n1,X,6",
-  ]
-  expect outcome(lines) == "X 6"
-}
-
-table Separator | written: Str {
-  tab           | "\t"
-  comma         | ","
-  semicolon     | ";"
+  ].join("\n")
+  expect table_outcome(report) == "6 X"
 }
 
 // What a title's cell is made of.
@@ -111,7 +98,8 @@ test "well-quoted titles change nothing but line numbers" (
   (in_m, in_cm) = ("m||2|H|50".replace("|", mark), "cm||2|H|50".replace("|", mark))
 
   first = start.count("\n") + 1
-  expect outcome([start + rows + in_m]) == "H 54"
-  expect outcome([start + rows + in_cm]) == "conflict [{first + 1}, {first + 3}]"
-  expect outcome([start + rows], :per_parent) == "wrong_convention [{stated.count("\n")}]"
+  expect table_outcome(start + rows + in_m) == "54 H"
+  expect table_outcome(start + rows + in_cm) == "conflict [{first + 1}, {first + 3}]"
+  expect table_outcome(start + rows, chosen: :per_parent)
+    == "wrong_convention [{stated.count("\n")}]"
 }

@@ -1,6 +1,7 @@
 // Suppliers word the same thing in many ways, and that mustn't change what a report means.
 
-import ../parts { Problem, TableOptions, read_report, read_table }
+import ../parts { Problem, read_report }
+import ./helpers { table_outcome }
 
 // Returns a unit's abbreviations, and its name in the singular and the plural, with -re or -er.
 fn named(name: Str, abbreviations: Str) -> List<Text> {
@@ -74,22 +75,23 @@ table Brackets | open: Str | close: Str {
   angled       | "<"       | ">"
 }
 
-table Separator | written: Str {
-  space         | " "
-  comma         | ", "
-  tight_comma   | ","
-  semicolon     | "; "
-  colon         | ": "
-  full_stop     | ". "
-  dash          | " - "
+// What stands between a unit and the rest of a description.
+table Divider | written: Str {
+  space       | " "
+  comma       | ", "
+  tight_comma | ","
+  semicolon   | "; "
+  colon       | ": "
+  full_stop   | ". "
+  dash        | " - "
 }
 
-data Wording { spelling: u8, in_capitals: Bool, brackets: Brackets, separator: Separator? }
+data Wording { spelling: u8, in_capitals: Bool, brackets: Brackets, divider: Divider? }
 
 fn Wording.of_unit(self, spellings: [Text]) -> Text {
   word = spellings[@spelling % spellings.size]
   unit = "{@brackets.open}{if @in_capitals { word.upper_ascii() } else { word }}{@brackets.close}"
-  if @separator is some(separator) { "{unit}{separator.written}red" } else { unit }
+  if @divider is some(divider) { "{unit}{divider.written}red" } else { unit }
 }
 
 test "however units are worded, quantities are added just when their units are the same" (
@@ -149,14 +151,10 @@ test "a part number and \"see above\" alone are refused" (before: Marks, after: 
   expect read_report(report, :per_parent) fails Problem { kind: :bad_line, lines: [4], .. }
 }
 
-// The total of X, or else the problem's kind and lines, for a table whose last row has these cells.
+// The outcome for a table whose last row has these cells.
 fn with_last_row(part: Str, description: Str) -> Text {
   report = "Level\tPart\tQty\tDescription\n0\tW\t1\t\n1\tX\t2\t\n0\t{part}\t2\t{description}"
-  list = read_table(report, TableOptions {}, :per_parent) catch problem {
-    return "{problem.kind.name} {problem.lines}"
-  }
-
-  list.totals().first_where(item => item.number == "X")?.amount.text else "no X"
+  table_outcome(report, chosen: :per_parent)
 }
 
 test "a part cell is refused just when its words would be a reference in a description" (
@@ -166,7 +164,8 @@ test "a part cell is refused just when its words would be a reference in a descr
 ) {
   (see, above) = (each("see", "SEE", "oversee", "sea"), each("Above", "above2", "above all"))
   words = "W{spelled(before)}{see}{spelled(between)}{above}{spelled(after)}"
-  is_reference = with_last_row("W", words) == "6"
+  is_reference = with_last_row("W", words) == "6 X"
   expect is_reference == (see.lower_ascii() == "see" and above != "above2")
-  expect with_last_row(words, "") == if is_reference { "bad_line [4]" } else { "2" }
+  expect with_last_row(words, "")
+    == if is_reference { "bad_line [4]" } else { "2 {words.trim()}, 2 X" }
 }

@@ -1,26 +1,12 @@
 // Suppliers keep lines that have a quantity of 0, and a planner may have them left out.
 
-import ../parts {
-  Convention, Form, LevelStyle, PartsList, Problem, TableOptions, WriteOptions, read_report,
-  read_table,
-}
+import ../parts { PartsList, Problem, TableOptions, WriteOptions, read_report, read_table }
+import ./helpers { abbreviated, each_style, listed, options_for }
 import ./product { Sketch, Style, printed, without_zeros }
 
-const no_zeros = WriteOptions {
-  form: :abbreviated,
-  convention: :per_parent,
-  levels: :dots,
-  max_bytes: 1_000_000,
-  omits_zeros: true,
-}
-
-const with_zeros = WriteOptions { ..no_zeros, omits_zeros: false }
+const no_zeros = WriteOptions { ..abbreviated, omits_zeros: true }
 
 fn list_of(report: Str) -> PartsList { read_report(report, :per_parent) }
-
-fn totals(list: PartsList) -> List<Text> {
-  list.totals().map(item => "{item.number} {item.amount.text}")
-}
 
 test "zeros are left out only if that's asked for, and the list keeps them" {
   list = list_of(
@@ -28,9 +14,9 @@ test "zeros are left out only if that's asked for, and the list keeps them" {
   )
   expect list.write(no_zeros)
     == "Quantities: per parent\nBIKE  1\n.FRAME  1  Steel frame\n.WHEEL  2\n..SPOKE  36\n"
-  expect totals(list) == ["BELL 0", "FRAME 1", "REFLECTOR 0", "SPOKE 72"]
+  expect listed(list.totals()) == "0 BELL, 1 FRAME, 0 REFLECTOR, 72 SPOKE"
   expect list.parts()[0].components.map(item => item.number) == ["FRAME", "BELL", "WHEEL"]
-  expect list.write(with_zeros) == """
+  expect list.write(abbreviated) == """
     Quantities: per parent
     BIKE  1
     .FRAME  1  Steel frame
@@ -80,7 +66,7 @@ test "a part's lines are added up first, and max_bytes counts only what's writte
   expect list.write(WriteOptions { ..no_zeros, max_bytes: 44 })
     == "Quantities: per parent\nA  1\n.B  2\n.C  0.001\n"
 
-  (options, max_bytes) = each((no_zeros, 43), (with_zeros, 44))
+  (options, max_bytes) = each((no_zeros, 43), (abbreviated, 44))
   expect list.write(WriteOptions { ..options, max_bytes }) fails Problem { kind: :too_large, .. }
 }
 
@@ -104,14 +90,17 @@ test "an assembly that has only zeros keeps them, so that it isn't ordered as a 
 
     """
 
-  (form, convention, levels) = (each(Form.all), each(Convention.all), each(LevelStyle.all))
-  report = list.write(WriteOptions { ..no_zeros, form, convention, levels })
-  expect totals(read_report(report, none)) == ["X 0", "Y 0", "Z 3"]
+  report = list.write(WriteOptions { ..each_style(), omits_zeros: true })
+  expect listed(read_report(report, none).totals()) == "0 X, 0 Y, 3 Z"
 }
 
 test "a list that has only zeros keeps them, so that it reads back" {
   expect list_of("X 0\nY 0").write(no_zeros) == "Quantities: per parent\nX  0\nY  0\n"
   expect list_of("X 0\nA 1\n.Y 0").write(no_zeros) == "Quantities: per parent\nA  1\n.Y  0\n"
+}
+
+fn above_zero(totals: Str) -> List<Str> {
+  totals.split_text(", ").filter(total => not total.starts_with("0 "))
 }
 
 test "a report without zeros is the whole one with those lines struck out, and needs as much" (
@@ -122,14 +111,12 @@ test "a report without zeros is the whole one with those lines struck out, and n
 ) {
   product = sketch.product().with_zeros(masks)
   list = read_report(printed(product.lines(from), from), from.convention)
-  expect list.write(to.options()).cut('\n').1 == printed(product.lines(to), to)
+  expect list.write(options_for(to)).cut('\n').1 == printed(product.lines(to), to)
 
-  options = WriteOptions { ..to.options(), omits_zeros: true }
+  options = WriteOptions { ..options_for(to), omits_zeros: true }
   report = list.write(options)
   expect report.cut('\n').1 == printed(without_zeros(product.lines(to)), to)
   expect list.write(WriteOptions { ..options, max_bytes: report.size }) == report
 
-  needed = read_report(report, none).totals().map(item => "{item.amount.text} {item.number}")
-  expect needed.filter(total => not total.starts_with("0 "))
-    == product.totals().filter(total => not total.starts_with("0 "))
+  expect above_zero(listed(read_report(report, none).totals())) == above_zero(product.totals())
 }
