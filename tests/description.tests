@@ -53,6 +53,14 @@ test "a row of 0 lends its words to no other, and only an assembly's line borrow
   expect list.write(expanded) == "Quantities: per parent\nBIKE  1\n.BELL  0  Deleted\n{needed}"
 }
 
+test "a row of 0 describes the part, but only describes a line whose rows are all 0" {
+  report = "A 1\n.H 0 m Old\n.H 2 Hose\n.H 3 Red hose\n.K 1\n..H 0\n..H 0 Spare"
+  list = read_report(report, :per_parent)
+  expect list.write(abbreviated)
+    == "Quantities: per parent\nA  1\n.H  5  Hose\n.K  1\n..H  0  Spare\n"
+  expect list.parts()[1].number == "H" and list.parts()[1].description == "m Old"
+}
+
 test "lines whose unit cells are only punctuation aren't read back as two units" {
   (cell, part) = (each("()", ";", "[ ]"), each("H", "G"))
   rows = "0,A,1,,\n1,H,2,{cell},m\n1,K,1,,\n2,{part},50,{cell},cm"
@@ -60,6 +68,21 @@ test "lines whose unit cells are only punctuation aren't read back as two units"
   last = if part == "H" { "\"{cell} cm\"" } else { "{cell} cm" }
   expect list.write(abbreviated)
     == "Quantities: per parent\nA  1\n.H  2  {cell} m\n.K  1\n..{part}  50  {last}\n"
+}
+
+test "of such lines, only those that differ from the first one's unit are in quotes" {
+  rows = "0,A,1,,\n1,H,2,(),m\n1,K,1,,\n2,H,50,(),cm\n1,L,1,,\n2,H,3,(),metres"
+  list = read_table("Level,Part,Qty,Unit,Description\n{rows}", TableOptions {}, :per_parent)
+  expect list.write(abbreviated) == """
+    Quantities: per parent
+    A  1
+    .H  2  () m
+    .K  1
+    ..H  50  "() cm"
+    .L  1
+    ..H  3  () metres
+
+    """
 }
 
 // Gives some basic parts' rows a row of 0 beside them, and most rows words that no other has.

@@ -277,3 +277,12 @@ test "\"see above\" doesn't count in a unit cell, even once it's rewritten" {
   expect list.parts().all(part => part.description == "{unit} {description}")
   expect listed(read_back(list).totals()) == "2 B"
 }
+
+test "the caller has to say which of two columns has the units" {
+  report = "Level,Part,Qty,UOM,Units\n0,H,2,m,ea\n0,H,50,cm,ea"
+  expect table_outcome(report, chosen: :per_parent) == "bad_line [1]"
+
+  (unit, expected) = each(("Units", "52 H"), ("UOM", "conflict [2, 3]"))
+  expect table_outcome(report, TableOptions { names: ColumnNames { unit } }, :per_parent)
+    == expected
+}
