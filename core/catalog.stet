@@ -2,7 +2,7 @@
 
 import graph { Cycle, Graph }
 import ./cycle { contains_itself, shows_cycle }
-import ./description { Descriptions, describe_lines, keep_to_own_words }
+import ./description { Descriptions, describe_lines, describe_part, keep_to_own_words }
 import ./listing {
   Contents, Gathered, Listing, PartId, gather, has_a_row_inside, is_assembly, is_gathered,
   is_well_nested,
@@ -10,7 +10,6 @@ import ./listing {
 import ./order { has_each_once, no_room_for_repeats, place }
 import ./outline { Outline, Row }
 import ./problem { Problem }
-import ./units { Measure }
 
 // `definition` is the position of the part's first listing.
 pub data CatalogPart { number: Text, description: Text, definition: Size }
@@ -72,13 +71,6 @@ spec fn mixes_units(rows: [Row]) -> Bool {
   }
 }
 
-// Whether each of these rows that has a unit has this one.
-spec fn keep_to_unit(rows: [Row], positions: [Size], common: Measure?) -> Bool {
-  every at in positions {
-    if rows.get(at) is some(row) and row.entry.unit() is some(unit) { common == unit }
-  }
-}
-
 spec fn have_different_units(row: Row, other: Row) -> Bool {
   row.entry.unit() is some(unit) and other.entry.unit() is some(other_unit) and unit != other_unit
 }
@@ -93,12 +85,13 @@ pub fn Catalog.new(outline: Outline) -> Catalog fails Problem {
   for number, positions in rows_by_number {
     definition = positions.filter_map(at => listing_of_row[at]).first()
       else fail undefined(number, positions.map(at => outline.rows[at].line))
-    description = outline.rows[choose_description(outline.rows, positions)].entry.description
+    refuse_mixed_units(outline.rows, positions)
     if not listings[definition].contents.is_empty() {
       proof has_a_row_inside(listings[definition], outline.rows, rows_by_number.keys())
       refuse_zeros(outline.rows, positions)
     }
 
+    description = describe_part(outline.rows, positions)
     parts.push(CatalogPart { number, description, definition })
   }
 
@@ -122,43 +115,28 @@ fn undefined(number: Str, lines: [Int]) -> Problem {
   Problem(:undefined, lines, "{number} says \"see above\", but no line says what's in it")
 }
 
-// Returns the position of the first of a part's rows that has a unit, or failing that the first
-// that has a description.
-fn choose_description(rows: [Row], positions: [Size]) -> Size fails Problem {
-  claim if succeeds and rows.get(result) is some(best) {
-    keep_to_unit(rows, positions, best.entry.unit())
-  }
-
-  claim if fails problem {
-    problem.kind is :conflict and any one in positions {
-      any other in positions {
-        one < rows.size and other < rows.size and have_different_units(rows[one], rows[other])
-      }
+// Units are never converted, so adding up these rows would add metres to centimetres. The problem
+// names the first row that has a unit, and the first that has another.
+fn refuse_mixed_units(rows: [Row], positions: [Size]) fails Problem {
+  claim if fails problem { problem.kind is :conflict }
+  claim fails == any one in positions {
+    any other in positions {
+      one < rows.size and other < rows.size and have_different_units(rows[one], rows[other])
     }
   }
 
-  var chosen = positions[0]
-  for done, at in positions[1..] {
-    invariant positions.has(chosen)
-    invariant if rows.get(chosen) is some(best) {
-      keep_to_unit(rows, positions[..done + 1], best.entry.unit())
-    }
+  // Looking up a unit takes time, and many parts have only one row.
+  if positions.size == 1 { return }
 
-    row = rows[at]
-    if row.entry.description.is_empty() and row.entry.unit_cell is none { continue }
-
-    match (rows[chosen].entry.unit(), row.entry.unit()) {
-      (some(first), some(unit)) => if first != unit {
-        explanation = "{row.entry.number} is measured both in {first} and in {unit}"
-        fail Problem(:conflict, [rows[chosen].line, row.line], explanation)
-      }
-      (none, some(_)) => chosen = at
-      (some(_), none) => {}
-      (none, none) => if rows[chosen].entry.description.is_empty() { chosen = at }
+  start = positions.find_where(at => rows[at].entry.unit() is not none) else return
+  first = rows[positions[start]]
+  expected = first.entry.unit() else panic("that row has a unit")
+  for at in positions[start + 1..] {
+    if rows[at].entry.unit() is some(unit) and unit != expected {
+      explanation = "{first.entry.number} is measured both in {expected} and in {unit}"
+      fail Problem(:conflict, [first.line, rows[at].line], explanation)
     }
   }
-
-  chosen
 }
 
 // The totals inside 0 of an assembly would all be 0, and wouldn't say what one of it holds.

@@ -1,10 +1,24 @@
-// Chooses the words for each line that's written, from the rows that become that line.
+// Chooses a description for each part, and for each line that's written, from the rows that have
+// it. Both take the first of the rows that say the most.
 
 import ./catalog { CatalogPart }
 import ./entry { Entry, in_quotes }
 import ./listing { Listing, PartId }
 import ./outline { Row }
 import ./units { Unit, unit_of }
+
+// How much a row says. A unit outranks a description, and a description outranks nothing.
+type Detail = (Bool, Bool)
+
+fn detail_of(entry: Entry) -> Detail {
+  (entry.unit() is not none, not entry.description.is_empty())
+}
+
+// Returns the description that the list gives the part whose rows are at these positions.
+pub fn describe_part(rows: [Row], positions: [Size]) -> Text {
+  best = positions.max_by(at => detail_of(rows[at].entry)) else panic("every part has a row")
+  rows[best].entry.description
+}
 
 // The description of each part's line in each assembly, or at the top level for none. One map for
 // all the lines would make a long report much slower to read.
@@ -69,8 +83,8 @@ pub fn describe_lines(
     invariant keep_to_own_words(descriptions, rows, parts, listings)
 
     var lines = Map<PartId, Text>()
-    for id, choice in best {
-      (part, own) = (parts[id], rows[choice.row].entry.description)
+    for id, ranked in best {
+      (part, own) = (parts[id], rows[ranked.row].entry.description)
       borrows = own.is_empty() and not listings[part.definition].contents.is_empty()
       words = if borrows { part.description[..] } else { own[..] }
       if not words.is_empty() { lines[id] = keep_to_one_unit(edit first_units[id], words) }
@@ -82,23 +96,21 @@ pub fn describe_lines(
   descriptions
 }
 
-// A row that isn't 0 outranks one that is, then one with a unit, and then one with a description.
-type Rank = (Bool, Bool, Bool)
+// A line's rows of 0 are passed over unless it has no others, since they often say "Deleted".
+type Rank = (Bool, Detail)
 
-fn rank_of(entry: Entry) -> Rank {
-  (not entry.quantity.is_zero(), entry.unit() is not none, not entry.description.is_empty())
-}
+fn rank_of(entry: Entry) -> Rank { (not entry.quantity.is_zero(), detail_of(entry)) }
 
-data Choice { row: Size, rank: Rank }
+data RankedRow { row: Size, rank: Rank }
 
 // Of the rows that put a part in an assembly, returns the first with the highest rank.
 fn best_rows(
   rows: [Row],
   rows_by_number: Map<Text, List<Size>>,
-) -> Map<PartId?, Map<PartId, Choice>> {
-  claim every assembly, choices in result {
-    every id, choice in choices {
-      rows.get(choice.row) is some(row) and puts(row, id, assembly, rows, rows_by_number.keys())
+) -> Map<PartId?, Map<PartId, RankedRow>> {
+  claim every assembly, by_part in result {
+    every id, ranked in by_part {
+      rows.get(ranked.row) is some(row) and puts(row, id, assembly, rows, rows_by_number.keys())
     }
   }
 
@@ -106,12 +118,12 @@ fn best_rows(
     rows_by_number.position(row.entry.number) else panic("each row's part has been gathered")
   })
 
-  var best = Map<PartId?, Map<PartId, Choice>>()
+  var best = Map<PartId?, Map<PartId, RankedRow>>()
   for at, row in rows {
     assembly = row.parent.map(parent => part_of_row[parent])
-    choice = Choice { row: at, rank: rank_of(row.entry) }
-    edit chosen = best.get_or_insert(assembly, Map()).get_or_insert(part_of_row[at], choice)
-    if choice.rank > chosen.rank { chosen = choice }
+    ranked = RankedRow { row: at, rank: rank_of(row.entry) }
+    edit chosen = best.get_or_insert(assembly, Map()).get_or_insert(part_of_row[at], ranked)
+    if ranked.rank > chosen.rank { chosen = ranked }
   }
 
   best
