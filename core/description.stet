@@ -2,10 +2,11 @@
 // it. Both take the first of the rows that say the most.
 
 import ./catalog { CatalogPart }
-import ./entry { Entry, in_quotes }
+import ./entry { Entry }
 import ./listing { Listing, PartId }
 import ./outline { Row }
-import ./units { Unit, unit_of }
+import ./spelling { in_quotes, keep_to_one_unit }
+import ./units { Unit }
 
 // How much a row says. A unit outranks a description, and a description outranks nothing.
 type Detail = (Bool, Bool)
@@ -127,12 +128,4 @@ fn best_rows(
   }
 
   best
-}
-
-// A unit cell that's only punctuation lets a plain report take the next word for the unit. `() m`
-// and `() cm` would then read back as a conflict, so the later one goes in quotes.
-fn keep_to_one_unit(edit first_unit: Unit?, words: Str) -> Text {
-  unit = unit_of(words) else return words
-  first_unit = first_unit else unit
-  if first_unit == unit { words } else { in_quotes(words) }
 }

@@ -1,7 +1,6 @@
 // What a line says after its level, such as `WHEEL 2 Road wheel (see above)`.
 
 import unicode
-import ./level { looks_like_a_level }
 import ./problem { Problem }
 import ./quantity { Quantity }
 import ./units { Measure, unit_of }
@@ -113,17 +112,6 @@ fn without_last_marks(text: Str) -> Str {
 
 fn is_letter_or_digit(char: Char) -> Bool { char.is_digit() or unicode.is_letter(char) }
 
-// Returns a part number as a report has it, which is in quotes if it could be misread.
-pub fn spell_number(number: Str) -> Text {
-  if begins_like_a_number(number) and not number.has(' ') and not looks_like_a_level(number) {
-    return number
-  }
-
-  in_quotes(number)
-}
-
-pub fn in_quotes(number: Str) -> Text { `"` + number.replace(`"`, `""`) + `"` }
-
 // Returns the part number that the text begins with, and the rest of the text.
 fn split_number(text: Str, line: Int) -> (Text, Str) fails Problem {
   if text.starts_with(`"`) {
@@ -156,7 +144,7 @@ fn split_quoted(text: Str) -> (Text, Str)? {
   (number, rest)
 }
 
-fn begins_like_a_number(word: Str) -> Bool {
+pub fn begins_like_a_number(word: Str) -> Bool {
   var rest = word
   rest.next_char() is some(first) and is_letter_or_digit(first)
 }

@@ -3,12 +3,11 @@
 part proofs/writer
 
 import ./convention { Convention }
-import ./entry { cut_see_above, in_quotes, spell_number }
-import ./level { LevelStyle, may_have_odd_level }
-import ./page { is_page_line }
+import ./level { LevelStyle }
 import ./problem { Problem }
 import ./quantity { Quantity }
 import ./ratio { Ratio }
+import ./spelling { part_line, remark_for }
 import ./structure { Component, Structure }
 
 pub type Form =
@@ -192,19 +191,6 @@ fn write_all(structure: Structure, options: WriteOptions) -> Text fails Problem 
   }
 
   report
-}
-
-// A table's unit cell can put "see above" in a description, and it mustn't be read as a reference.
-fn remark_for(description: Str) -> Str { cut_see_above(description).0 }
-
-// A part number is in quotes if it would be taken for the start of a page line, or for a level.
-fn part_line(mark: Str, number: Str, quantity: Quantity, remark: Str) -> Text {
-  line = "{mark}{spell_number(number)}  {quantity}  {remark}"
-  if is_page_line(line) or may_have_odd_level(line) {
-    "{mark}{in_quotes(number)}  {quantity}  {remark}"
-  } else {
-    line
-  }
 }
 
 // The first component goes on last, so that it's written first.
