@@ -4,6 +4,7 @@
 import unicode
 import ./outline { split_lines }
 import ./problem { Problem }
+import ./words { single_spaced }
 
 pub table Separator | mark: Ascii {
   tab               | '\t'
@@ -100,8 +101,6 @@ pub fn Record.only_text(self) -> Text? {
 }
 
 fn is_filled(cell: Str) -> Bool { not unicode.trim(cell).is_empty() }
-
-pub fn single_spaced(cell: Str) -> Text { unicode.words(cell).join(" ") }
 
 // Goes through the rows from the top of a table, as they'd be with one separator. The current one
 // is `row`, which takes up the lines from `start` to just before `end`. If it's badly quoted,

@@ -1,9 +1,9 @@
 // Finds a table's heading, and which of its columns is which.
 
 import unicode
-import ./cells { Fault, Line, Record, Scanner, Separator, single_spaced }
-import ./entry { has_word }
+import ./cells { Fault, Line, Record, Scanner, Separator }
 import ./problem { Problem }
+import ./words { has_word, single_spaced }
 
 // A supplier's own names for columns. Each replaces the usual ones, and has to be in the heading.
 pub data ColumnNames {

@@ -4,6 +4,7 @@ import unicode
 import ./problem { Problem }
 import ./quantity { Quantity }
 import ./units { Measure, unit_of }
+import ./words { after_word, is_letter_or_digit, next_word, skip_marks }
 
 // `unit_cell` is what a table's unit cell names, if that's filled.
 pub data Entry {
@@ -75,31 +76,6 @@ fn find_see_above(text: Str) -> Size? {
 // Returns the rest of a text whose first two words are "see above".
 fn after_see_above(text: Str) -> Str? { after_word(try after_word(text, "see"), "above") }
 
-fn after_word(text: Str, expected: Str) -> Str? {
-  (word, rest) = next_word(text)
-  if word.equals_no_case_ascii(expected) { rest } else { none }
-}
-
-// Whether the text has this word, in any letter case and whatever punctuation touches it.
-pub fn has_word(text: Str, word: Str) -> Bool {
-  var rest = text
-  while not rest.is_empty() {
-    if after_word(rest, word) is not none { return true }
-    rest = next_word(rest).1
-  }
-
-  false
-}
-
-// Returns the first run of letters and digits, and what follows it.
-fn next_word(text: Str) -> (Str, Str) {
-  unicode.split_prefix_where(skip_marks(text), is_letter_or_digit)
-}
-
-fn skip_marks(text: Str) -> Str {
-  unicode.split_prefix_where(text, char => not is_letter_or_digit(char)).1
-}
-
 // Drops the bracket or other marks that "see above" opens with, but not the end of m² or m³.
 fn without_last_marks(text: Str) -> Str {
   unicode
@@ -109,8 +85,6 @@ fn without_last_marks(text: Str) -> Str {
     ).0
     .trim_end()
 }
-
-fn is_letter_or_digit(char: Char) -> Bool { char.is_digit() or unicode.is_letter(char) }
 
 // Returns the part number that the text begins with, and the rest of the text.
 fn split_number(text: Str, line: Int) -> (Text, Str) fails Problem {

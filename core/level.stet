@@ -1,8 +1,8 @@
 // The dots or the number that a line begins with, or that a table's level or outline cell has.
 
-import ./page { is_digits }
 import ./problem { Problem }
 import ./quantity { Quantity }
+import ./words { is_digits }
 
 // A report keeps to one style, which its first part's line sets. Deciding line by line would
 // confuse a level with a part number that's all digits.

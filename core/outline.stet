@@ -7,6 +7,7 @@ import ./heading { is_heading, is_heading_without_level }
 import ./level { LevelStyle, split_level, style_of }
 import ./page { is_page_line }
 import ./problem { Problem }
+import ./words { with_plain_spaces }
 
 // `parent` is the position of the row that this one goes inside.
 pub data Row { line: Int, entry: Entry, parent: Size? = none }
@@ -81,16 +82,6 @@ fn refuse_other_breaks(text: Str, line: Int) fails Problem {
       fail Problem(:bad_line, [line], "replace the character U+{code} with a line end or a space")
     }
   }
-}
-
-// Tabs and no-break spaces look like a gap too, so they count as one.
-pub fn with_plain_spaces(text: Str) -> Text {
-  var plain = ""
-  for char in text.chars {
-    plain.push_char(if char.is_space() { ' ' } else { char })
-  }
-
-  plain
 }
 
 // What the first part's line sets for the rest of the report.

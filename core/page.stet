@@ -1,5 +1,7 @@
 // The lines that number a printed report's pages.
 
+import ./words { is_digits }
+
 // Whether a line begins with the words `Page N`, `Page N/M` or `Sheet N of M`. A level mark or a
 // quote would come first, so a line that has one is never a page line.
 pub fn is_page_line(line: Str) -> Bool {
@@ -15,8 +17,4 @@ pub fn is_page_line(line: Str) -> Bool {
     and is_digits(sheet)
     and of.equals_no_case_ascii("of")
     and is_digits(sheets)
-}
-
-pub fn is_digits(word: Str) -> Bool {
-  not word.is_empty() and word.bytes.all(byte => byte.is_digit())
 }

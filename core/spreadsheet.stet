@@ -1,15 +1,16 @@
 // Reads a supplier's table into the same rows that a plain report gives.
 
-import ./cells { Line, Record, Scanner, Separator, lines_of, single_spaced }
+import ./cells { Line, Record, Scanner, Separator, lines_of }
 import ./columns { ColumnNames, Heading }
 import ./convention { parse_declaration }
 import ./entry { Entry, cut_see_above }
 import ./level { follow_outline, parse_level_cell }
-import ./outline { Declaration, Draft, Outline, with_plain_spaces }
+import ./outline { Declaration, Draft, Outline }
 import ./page { is_page_line }
 import ./problem { Problem }
 import ./quantity { Quantity }
 import ./units { measure_in_cell }
+import ./words { single_spaced, with_plain_spaces }
 
 // With `has_decimal_commas`, `0,5` is a half, and a quantity can't have a full stop.
 pub data TableOptions { has_decimal_commas: Bool = false, names: ColumnNames = ColumnNames {} }
