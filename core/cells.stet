@@ -2,7 +2,7 @@
 // or at every CR.
 
 import unicode
-import ./outline { split_lines }
+import ./lines { Line }
 import ./problem { Problem }
 import ./words { single_spaced }
 
@@ -10,18 +10,6 @@ pub table Separator | mark: Ascii {
   tab               | '\t'
   comma             | ','
   semicolon         | ';'
-}
-
-// The text between two line ends or form feeds. A form feed doesn't count in `number`.
-pub data Line { number: Int, bytes: [u8] }
-
-pub fn lines_of(report: [u8]) -> List<Line> {
-  var lines = List<Line>()
-  for index, line in split_lines(report) {
-    for bytes in line.split('\u{c}') { lines.push(Line { number: index + 1, bytes }) }
-  }
-
-  lines
 }
 
 pub table Fault    | explanation: Str {
@@ -90,7 +78,7 @@ fn Record.add_quoted(edit self, start: Str, lines: [Line]) -> Str fails Fault {
   }
 }
 
-fn text_of(line: Line) -> Str fails Fault { line.bytes.utf8() else fail :not_utf8 }
+fn text_of(line: Line) -> Str fails Fault { line.text else fail :not_utf8 }
 
 pub fn Record.is_empty(self) -> Bool { @fault is none and not @cells.any(cell => is_filled(cell)) }
 

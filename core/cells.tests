@@ -1,3 +1,5 @@
+import ./lines { lines_of }
+
 // The first row's cells, with bars between them.
 fn cells(text: [u8]) -> Text {
   record = Record(lines_of(text), :comma)

@@ -1,7 +1,8 @@
 // Finds a table's heading, and which of its columns is which.
 
 import unicode
-import ./cells { Fault, Line, Record, Scanner, Separator }
+import ./cells { Fault, Record, Scanner, Separator }
+import ./lines { Line }
 import ./problem { Problem }
 import ./words { has_word, single_spaced }
 
@@ -62,7 +63,7 @@ pub fn Heading.find(lines: [Line], names: ColumnNames) -> Heading fails Problem 
   // Where a title ends depends on the separator, which only the heading shows. So all are tried.
   var scanners = Separator.all.map(separator => Scanner(separator))
   for at, line in lines {
-    if line.bytes.utf8() is none { fail Fault.not_utf8.problem(line.number) }
+    if line.text is none { fail Fault.not_utf8.problem(line.number) }
     for edit scanner in scanners {
       if scanner.end == at { _ = scanner.advance(lines) }
     }

@@ -1,4 +1,4 @@
-import ./cells { lines_of }
+import ./lines { lines_of }
 
 // The heading's line and separator, then the columns of the level, part, quantity, description and
 // unit, or else why it was refused.

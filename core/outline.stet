@@ -5,6 +5,7 @@ import ./convention { Convention, parse_declaration }
 import ./entry { Entry, is_see_above, refuse_narrow_gaps }
 import ./heading { is_heading, is_heading_without_level }
 import ./level { LevelStyle, split_level, style_of }
+import ./lines { is_rare_line_end, lines_of }
 import ./page { is_page_line }
 import ./problem { Problem }
 import ./words { with_plain_spaces }
@@ -17,16 +18,20 @@ pub data Declaration { convention: Convention, line: Int }
 pub data Outline { declaration: Declaration?, rows: List<Row> }
 
 pub fn Outline.parse(report: [u8]) -> Outline fails Problem {
-  var reader = Reader {}
-  for index, bytes in split_lines(report) {
-    line = index + 1
-    text = bytes.utf8() else fail Problem(:bad_line, [line], "the text isn't UTF-8")
+  lines = lines_of(report)
 
-    // Nothing runs on over a page break. Editors don't count one as a line, so nor does this.
-    for piece in text.split('\u{c}') {
-      refuse_other_breaks(piece, line)
-      reader.add_line(piece, line)
+  // Bad text is reported ahead of any other problem that has its line number, even one that's
+  // before a form feed.
+  unreadable = lines.first_where(line => line.text is none)?.number
+
+  var reader = Reader {}
+  for line in lines {
+    if line.number == unreadable or line.text is not some(text) {
+      fail Problem(:bad_line, [line.number], "the text isn't UTF-8")
     }
+
+    refuse_rare_line_ends(text, line.number)
+    reader.add_line(text, line.number)
   }
 
   (take reader.draft).finish(reader.declaration)
@@ -63,21 +68,10 @@ pub fn Draft.finish(take self, declaration: Declaration?) -> Outline fails Probl
   Outline { declaration, rows }
 }
 
-// A line may end with LF, CR LF or CR.
-pub fn split_lines(report: [u8]) -> List<[u8]> {
-  var lines = List<[u8]>()
-  for piece in (report.strip_prefix("\u{feff}") else report).split('\n') {
-    for line in (piece.strip_suffix("\r") else piece).split('\r') { lines.push(line) }
-  }
-
-  lines
-}
-
-// Some programs end a row with one of these, and others wrap a description with it. A wrong guess
-// would lose a part or invent one.
-fn refuse_other_breaks(text: Str, line: Int) fails Problem {
+// One that's beside a line end makes no difference, so it's allowed.
+fn refuse_rare_line_ends(text: Str, line: Int) fails Problem {
   for char in unicode.trim(text).chars {
-    if char is '\u{b}' | '\u{85}' | '\u{2028}' | '\u{2029}' {
+    if is_rare_line_end(char) {
       code = Int(char).hex(4).upper_ascii()
       fail Problem(:bad_line, [line], "replace the character U+{code} with a line end or a space")
     }

@@ -1,10 +1,11 @@
 // Reads a supplier's table into the same rows that a plain report gives.
 
-import ./cells { Line, Record, Scanner, Separator, lines_of }
+import ./cells { Record, Scanner, Separator }
 import ./columns { ColumnNames, Heading }
 import ./convention { parse_declaration }
 import ./entry { Entry, cut_see_above }
 import ./level { follow_outline, parse_level_cell }
+import ./lines { Line, is_rare_line_end, lines_of }
 import ./outline { Declaration, Draft, Outline }
 import ./page { is_page_line }
 import ./problem { Problem }
@@ -122,7 +123,7 @@ fn parse_number(cell: Str, line: Int) -> Text fails Problem {
   }
 
   for char in cell.chars {
-    if char is '\n' | '\u{b}' | '\u{85}' | '\u{2028}' | '\u{2029}' {
+    if char == '\n' or is_rare_line_end(char) {
       fail Problem(:bad_line, [line], "a part number has a line end in it")
     }
   }
