@@ -290,7 +290,7 @@ all that cover:
 - That each listed spelling is taken for its own unit, and that punctuation hides neither a unit nor
   "see above" (tests/wording.tests).
 - That a plain report's headings in another order or with a misplaced unit column, and its levels
-  such as `1.2`, are refused and not misread (tests/layout.tests, core/outline.tests).
+  such as `1.2`, are refused and not misread (tests/layout.tests, core/plain.tests).
 - That numbers which may be row numbers are refused (tests/numbering.tests).
 - That a number after a quantity is refused unless wide gaps set the quantity apart
   (tests/gaps.tests).

@@ -8,9 +8,10 @@ import ./core/columns
 import ./core/convention as conventions
 import ./core/fidelity { has_own_words, is_true_to, reading_is_true, words_are_own }
 import ./core/level
-import ./core/outline { Outline }
+import ./core/plain { parse_plain }
 import ./core/problem as problems
 import ./core/quantity { Quantity }
+import ./core/row { ParsedReport }
 import ./core/spreadsheet { parse_table }
 import ./core/structure as structures
 import ./core/writer
@@ -43,14 +44,14 @@ pub type PartsList { reading: Reading }
 // Reads a plain report in UTF-8. With `chosen` as none, it works out the convention if it can.
 export fn read_report(report: [u8], chosen: Convention?) -> PartsList fails Problem {
   claim if succeeds {
-    Outline.parse(report) returns parsed and result.is_read_from(parsed, chosen)
+    parse_plain(report) returns parsed and result.is_read_from(parsed, chosen)
   }
 
-  claim if Outline.parse(report) returns parsed {
+  claim if parse_plain(report) returns parsed {
     if PartsList(parsed, chosen) fails problem { fails problem } else { succeeds }
   }
 
-  PartsList(Outline.parse(report), chosen)
+  PartsList(parse_plain(report), chosen)
 }
 
 // Reads a table in UTF-8, whose cells are separated by tabs, commas or semicolons.
@@ -67,35 +68,35 @@ export fn read_table(report: [u8], options: TableOptions, chosen: Convention?) -
   PartsList(parse_table(report, options), chosen)
 }
 
-spec fn PartsList.is_read_from(self, outline: Outline, chosen: Convention?) -> Bool {
+spec fn PartsList.is_read_from(self, parsed: ParsedReport, chosen: Convention?) -> Bool {
   every used: Convention {
     if @reading.is_by(used) {
-      is_true_to(@reading.structure, outline.rows, used)
-        and has_own_words(@reading.structure, outline.rows)
+      is_true_to(@reading.structure, parsed.rows, used)
+        and has_own_words(@reading.structure, parsed.rows)
         and (chosen is none or chosen == used)
-        and (outline.declaration is none or outline.declaration?.convention == used)
+        and (parsed.declaration is none or parsed.declaration?.convention == used)
     }
   }
 }
 
-fn PartsList.new(take outline: Outline, chosen: Convention?) -> PartsList fails Problem {
-  claim if succeeds { result.is_read_from(outline, chosen) }
+fn PartsList.new(take parsed: ParsedReport, chosen: Convention?) -> PartsList fails Problem {
+  claim if succeeds { result.is_read_from(parsed, chosen) }
 
   // Each problem reaches the caller, so no guess takes a question's place, and there are no others.
-  claim if combine_choices(outline.declaration, chosen) returns choice {
-    if Catalog(outline) returns gathered {
+  claim if combine_choices(parsed.declaration, chosen) returns choice {
+    if Catalog(parsed) returns gathered {
       if interpret(gathered, choice) fails problem { fails problem } else { succeeds }
     } else {
-      Catalog(outline) fails problem and fails problem
+      Catalog(parsed) fails problem and fails problem
     }
   }
 
-  convention = combine_choices(outline.declaration, chosen)
-  catalog = Catalog(outline)
+  convention = combine_choices(parsed.declaration, chosen)
+  catalog = Catalog(parsed)
 
   // Keeping the rows to the end would take a quarter more memory.
-  spec rows = outline.rows
-  _ = take outline
+  spec rows = parsed.rows
+  _ = take parsed
 
   reading = interpret(catalog, convention)
   prove every used: Convention {

@@ -8,8 +8,8 @@ import ./listing {
   is_well_nested,
 }
 import ./order { has_each_once, no_room_for_repeats, place }
-import ./outline { Outline, Row }
 import ./problem { Problem }
+import ./row { ParsedReport, Row }
 
 // `definition` is the position of the part's first listing.
 pub data CatalogPart { number: Text, description: Text, definition: Size }
@@ -75,23 +75,23 @@ spec fn have_different_units(row: Row, other: Row) -> Bool {
   row.entry.unit() is some(unit) and other.entry.unit() is some(other_unit) and unit != other_unit
 }
 
-pub fn Catalog.new(outline: Outline) -> Catalog fails Problem {
-  claim if succeeds { result.is_made_from(outline.rows) }
-  claim if succeeds { not mixes_units(outline.rows) }
-  claim if fails problem { is_real(problem, outline.rows) }
+pub fn Catalog.new(parsed: ParsedReport) -> Catalog fails Problem {
+  claim if succeeds { result.is_made_from(parsed.rows) }
+  claim if succeeds { not mixes_units(parsed.rows) }
+  claim if fails problem { is_real(problem, parsed.rows) }
 
-  Gathered { rows_by_number, listings, listing_of_row, top_level } = gather(outline.rows)
+  Gathered { rows_by_number, listings, listing_of_row, top_level } = gather(parsed.rows)
   var parts = List<CatalogPart>()
   for number, positions in rows_by_number {
     definition = positions.filter_map(at => listing_of_row[at]).first()
-      else fail undefined(number, positions.map(at => outline.rows[at].line))
-    refuse_mixed_units(outline.rows, positions)
+      else fail undefined(number, positions.map(at => parsed.rows[at].line))
+    refuse_mixed_units(parsed.rows, positions)
     if not listings[definition].contents.is_empty() {
-      proof has_a_row_inside(listings[definition], outline.rows, rows_by_number.keys())
-      refuse_zeros(outline.rows, positions)
+      proof has_a_row_inside(listings[definition], parsed.rows, rows_by_number.keys())
+      refuse_zeros(parsed.rows, positions)
     }
 
-    description = describe_part(outline.rows, positions)
+    description = describe_part(parsed.rows, positions)
     parts.push(CatalogPart { number, description, definition })
   }
 
@@ -99,7 +99,7 @@ pub fn Catalog.new(outline: Outline) -> Catalog fails Problem {
     fail contains_itself(found.nodes, parts, listings)
   }
 
-  descriptions = describe_lines(outline.rows, rows_by_number, parts, listings)
+  descriptions = describe_lines(parsed.rows, rows_by_number, parts, listings)
   Catalog { parts, listings, top_level, descriptions, bottom_up }
 }
 

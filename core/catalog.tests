@@ -1,4 +1,6 @@
-fn catalog_of(report: Str) -> Catalog { Catalog(Outline.parse(report)) }
+import ./plain { parse_plain }
+
+fn catalog_of(report: Str) -> Catalog { Catalog(parse_plain(report)) }
 
 fn refusal(report: Str) -> Text {
   _ = catalog_of(report) catch problem { return "{problem.kind.name}: {problem}" }

@@ -3,8 +3,8 @@
 import ./catalog { Catalog }
 import ./conflict { find_conflicts, fits, fits_neither, lines_rule_out, lines_rule_out_both }
 import ./convention { Convention }
-import ./outline { Declaration }
 import ./problem { Problem }
+import ./row { Declaration }
 import ./structure { Structure }
 
 // `convention` is none if nobody chose one and both give this structure.

@@ -1,7 +1,7 @@
-import ./outline { Outline }
+import ./plain { parse_plain }
 
 fn reading(report: Str, chosen: Convention?) -> Reading {
-  interpret(Catalog(Outline.parse(report)), chosen)
+  interpret(Catalog(parse_plain(report)), chosen)
 }
 
 // The convention and the first basic part's total, or else the kind of problem.

@@ -1,8 +1,8 @@
-import ./outline { Outline }
+import ./plain { parse_plain }
 
 // The conventions that fit, or else why neither does.
 fn fit(report: Str) -> Text {
-  catalog = Catalog(Outline.parse(report))
+  catalog = Catalog(parse_plain(report))
   per_parent = find_conflicts(catalog, :per_parent)
   total = find_conflicts(catalog, :total)
   match (per_parent.is_empty(), total.is_empty()) {

@@ -4,7 +4,7 @@
 import ./catalog { CatalogPart }
 import ./entry { Entry }
 import ./listing { Listing, PartId }
-import ./outline { Row }
+import ./row { Row }
 import ./spelling { in_quotes, keep_to_one_unit }
 import ./units { Unit }
 

@@ -5,9 +5,9 @@ import ./conflict { fits }
 import ./convention { Convention }
 import ./description { are_own_words }
 import ./listing { Contents, PartId, is_contents, rows_inside, sum_of }
-import ./outline { Row }
 import ./quantity { scales_alike }
 import ./ratio { Ratio }
+import ./row { Row }
 import ./structure { Component, Structure, are_components }
 
 // Whether the structure has just the rows' parts, and every listing of a part, and not only the

@@ -2,10 +2,10 @@
 
 part proofs/listing
 
-import ./outline { Row }
 import ./problem { Problem }
 import ./quantity { Quantity }
 import ./ratio { Ratio }
+import ./row { Row }
 
 // A part is known by its position in `Catalog.parts`.
 pub type PartId = Size

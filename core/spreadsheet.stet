@@ -6,17 +6,17 @@ import ./convention { parse_declaration }
 import ./entry { Entry, cut_see_above }
 import ./level { follow_outline, parse_level_cell }
 import ./lines { Line, is_rare_line_end, lines_of }
-import ./outline { Declaration, Draft, Outline }
 import ./page { is_page_line }
 import ./problem { Problem }
 import ./quantity { Quantity }
+import ./row { Declaration, Draft, ParsedReport }
 import ./units { measure_in_cell }
 import ./words { single_spaced, with_plain_spaces }
 
 // With `has_decimal_commas`, `0,5` is a half, and a quantity can't have a full stop.
 pub data TableOptions { has_decimal_commas: Bool = false, names: ColumnNames = ColumnNames {} }
 
-pub fn parse_table(report: [u8], options: TableOptions) -> Outline fails Problem {
+pub fn parse_table(report: [u8], options: TableOptions) -> ParsedReport fails Problem {
   lines = lines_of(report)
   heading = Heading.find(lines, options.names)
   declaration = find_declaration(lines[..heading.start], heading.separator)
@@ -39,15 +39,15 @@ pub fn parse_table(report: [u8], options: TableOptions) -> Outline fails Problem
     draft.add(entry, level, record.line)
   }
 
-  outline = draft.finish(declaration)
-  if heading.likely_level is some(name) and outline.rows.all(row => row.parent is none) {
+  parsed = draft.finish(declaration)
+  if heading.likely_level is some(name) and parsed.rows.all(row => row.parent is none) {
     explanation = "the item numbers have no dots, so they could be row numbers. "
       + "If {name} has the levels, name it as the level column. "
       + "If the list is flat, name the outline column"
     fail Problem(:bad_line, [lines[heading.start].number], explanation)
   }
 
-  outline
+  parsed
 }
 
 fn find_declaration(titles: [Line], separator: Separator) -> Declaration? fails Problem {

@@ -1,7 +1,7 @@
-import ./outline { Outline }
+import ./plain { parse_plain }
 
 fn totals(report: Str, convention: Convention) -> Text {
-  structure = Structure(Catalog(Outline.parse(report)), convention)
+  structure = Structure(Catalog(parse_plain(report)), convention)
   structure.totals().map(need => "{need.quantity} {need.number}").join(", ")
 }
 

@@ -1,7 +1,7 @@
 // Makes up products, prints them as a supplier would, and compares what the library reads with the
 // product itself.
 
-import ../core/outline { Outline }
+import ../core/plain { parse_plain }
 import ../parts { Convention, PartsList, WriteOptions, read_report }
 import ./helpers { findings, listed, options_for }
 import ./judge { Fault, judge }
@@ -175,7 +175,7 @@ test "whatever can be read can be rewritten, and keeps its parts" (rows: OddRows
   expect read_back.write(options_for(to)) == rewritten
 
   // If a part has several rows, the one that gave its description may not be written, or not first.
-  rows_of = Outline.parse(report).rows.group_by(row => row.entry.number)
+  rows_of = parse_plain(report).rows.group_by(row => row.entry.number)
   repeated = rows_of.filter((_, its_rows) => its_rows.size > 1).keys()
   expect summary(read_back, undescribed: repeated) == summary(list, undescribed: repeated)
 

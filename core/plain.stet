@@ -1,23 +1,17 @@
-// A report as it's written: its rows, and which goes inside which.
+// Reads a plain report, whose lines each have a level, a part number and a quantity, into rows.
 
 import unicode
-import ./convention { Convention, parse_declaration }
+import ./convention { parse_declaration }
 import ./entry { Entry, is_see_above, refuse_narrow_gaps }
 import ./heading { is_heading, is_heading_without_level }
 import ./level { LevelStyle, split_level, style_of }
 import ./lines { is_rare_line_end, lines_of }
 import ./page { is_page_line }
 import ./problem { Problem }
+import ./row { Declaration, Draft, ParsedReport }
 import ./words { with_plain_spaces }
 
-// `parent` is the position of the row that this one goes inside.
-pub data Row { line: Int, entry: Entry, parent: Size? = none }
-
-pub data Declaration { convention: Convention, line: Int }
-
-pub data Outline { declaration: Declaration?, rows: List<Row> }
-
-pub fn Outline.parse(report: [u8]) -> Outline fails Problem {
+pub fn parse_plain(report: [u8]) -> ParsedReport fails Problem {
   lines = lines_of(report)
 
   // Bad text is reported ahead of any other problem that has its line number, even one that's
@@ -35,37 +29,6 @@ pub fn Outline.parse(report: [u8]) -> Outline fails Problem {
   }
 
   (take reader.draft).finish(reader.declaration)
-}
-
-// The rows that have been read so far, from a plain report or a table, and the level of each.
-pub type Draft { rows: List<Row> = [], levels: List<Size> = [] }
-
-pub fn Draft.new() -> Draft { Draft {} }
-
-pub fn Draft.check_level(self, level: Size, line: Int) fails Problem {
-  previous = @levels.last() else return
-  if level < @levels[0] {
-    explanation = "level {level} is outside the report's first level, which is {@levels[0]}"
-    fail Problem(:bad_level, [@rows[0].line, line], explanation)
-  }
-
-  if level > previous + 1 {
-    explanation = "the level jumps from {previous} to {level}"
-    fail Problem(:bad_level, [@rows[@rows.size - 1].line, line], explanation)
-  }
-}
-
-pub fn Draft.add(edit self, take entry: Entry, level: Size, line: Int) {
-  @rows.push(Row { line, entry })
-  @levels.push(level)
-}
-
-pub fn Draft.finish(take self, declaration: Declaration?) -> Outline fails Problem {
-  if @rows.is_empty() { fail Problem(:empty, [], "the report lists no parts") }
-
-  var rows = take @rows
-  for at, parent in parents_of(@levels) { rows[at].parent = parent }
-  Outline { declaration, rows }
 }
 
 // One that's beside a line end makes no difference, so it's allowed.
@@ -86,35 +49,33 @@ type Reader {
   // The line of a heading above the first part that names no level.
   heading_without_level: Int? = none,
   layout: Layout? = none,
-  draft: Draft = Draft {},
+  draft: Draft = Draft(),
 }
 
 fn Reader.add_line(edit self, written: Str, line: Int) fails Problem {
   text = with_plain_spaces(written)
   content = text.trim()
   if is_decoration(content) or is_heading(content, line) {
-    if @draft.rows.is_empty() and is_heading_without_level(content) {
-      @heading_without_level = line
-    }
+    if @draft.is_empty() and is_heading_without_level(content) { @heading_without_level = line }
 
     return
   }
 
   // A later declaration might be meant for only some of the rows, so it's left to be refused.
-  if @draft.rows.is_empty()
-      and @declaration is none
-      and parse_declaration(content) is some(convention) {
+  if @draft.is_empty() and @declaration is none and parse_declaration(content) is some(convention) {
     @declaration = Declaration { convention, line }
     return
   }
 
-  if not content.starts_with(".") and is_see_above(content) { return @mark_see_above(none, line) }
+  if not content.starts_with(".") and is_see_above(content) {
+    return @draft.mark_see_above(none, line)
+  }
 
   margin = text.size - text.trim_start().size
   layout = @layout else Layout { style: style_of(content), margin }
   @layout = layout
   (level, rest) = split_level(content, layout.style, line)
-  if is_see_above(rest) { return @mark_see_above(level, line) }
+  if is_see_above(rest) { return @draft.mark_see_above(level, line) }
 
   // A list that's indented by spaces alone would otherwise be read as flat.
   if layout.style is :dots and level == 0 and margin != layout.margin {
@@ -123,7 +84,7 @@ fn Reader.add_line(edit self, written: Str, line: Int) fails Problem {
 
   entry = Entry.parse(rest, line)
   @draft.check_level(level, line)
-  if @draft.rows.is_empty() and level > 0 and not content.starts_with(".") {
+  if @draft.is_empty() and level > 0 and not content.starts_with(".") {
     @refuse_row_number(level, line)
   }
 
@@ -145,15 +106,6 @@ fn Reader.refuse_row_number(self, number: Size, line: Int) fails Problem {
   fail Problem(:bad_level, [line], explanation)
 }
 
-// Handles a line that says only "see above", in place of an assembly's contents.
-fn Reader.mark_see_above(edit self, level: Size?, line: Int) fails Problem {
-  if not (@draft.levels.last() is some(previous) and (level is none or level == previous + 1)) {
-    fail Problem(:bad_level, [line], `"see above" has to be directly inside an assembly`)
-  }
-
-  @draft.rows[@draft.rows.size - 1].entry.says_see_above = true
-}
-
 const rule_marks = ascii_set("-= ")
 
 // Blank lines, comments, rules and page lines. A comment needs its space, so that a part such as
@@ -163,29 +115,4 @@ fn is_decoration(text: Str) -> Bool {
     or text == "#"
     or text.starts_with("# ")
     or is_page_line(text)
-}
-
-// Returns the position of each row's parent.
-fn parents_of(levels: [Size]) -> List<Size?> {
-  claim result.size == levels.size
-  claim every at, parent in result { is_parent(levels, at, parent) }
-
-  var parents = List<Size?>()
-  for at, level in levels {
-    // No row between a row and its parent has a lower level, so the search can skip them.
-    var candidate = Size.of(at - 1)
-    while candidate is some(above) and levels[above] >= level { candidate = parents[above] }
-
-    parents.push(candidate)
-  }
-
-  parents
-}
-
-// A row goes inside the nearest row above it that has a lower level, if there is one.
-spec fn is_parent(levels: [Size], row: Int, parent: Size?) -> Bool {
-  above = parent else -1
-  above < row < levels.size
-    and (parent is none or levels[above] < levels[row])
-    and every between in above + 1..row { levels[between] >= levels[row] }
 }

@@ -1,9 +1,9 @@
 // Each part with the one that it's inside, or else why the report was refused.
 fn nesting(report: [u8]) -> Text {
-  outline = Outline.parse(report) catch problem { return "{problem.kind.name}: {problem}" }
-  outline.rows
+  parsed = parse_plain(report) catch problem { return "{problem.kind.name}: {problem}" }
+  parsed.rows
     .map(row => {
-      place = if row.parent is some(at) { " in {outline.rows[at].entry.number}" } else { "" }
+      place = if row.parent is some(at) { " in {parsed.rows[at].entry.number}" } else { "" }
       reference = if row.entry.says_see_above { " (see above)" } else { "" }
       "{row.entry.number}{reference}{place}"
     })
