@@ -1,7 +1,7 @@
 // Reads a plain report, whose lines each have a level, a part number and a quantity, into rows.
 
 import unicode
-import ./convention { parse_declaration }
+import ./convention { Convention, parse_declaration }
 import ./entry { Entry, is_see_above, refuse_narrow_gaps }
 import ./heading { is_heading, is_heading_without_level }
 import ./level { LevelStyle, split_level, style_of }
@@ -52,58 +52,70 @@ type Reader {
   draft: Draft = Draft(),
 }
 
+// A line is taken for the first kind that it could be, and it's only a row if it's nothing else.
 fn Reader.add_line(edit self, written: Str, line: Int) fails Problem {
   text = with_plain_spaces(written)
   content = text.trim()
   if is_decoration(content) or is_heading(content, line) {
     if @draft.is_empty() and is_heading_without_level(content) { @heading_without_level = line }
-
-    return
-  }
-
-  // A later declaration might be meant for only some of the rows, so it's left to be refused.
-  if @draft.is_empty() and @declaration is none and parse_declaration(content) is some(convention) {
+  } else if @declared_by(content) is some(convention) {
     @declaration = Declaration { convention, line }
-    return
+  } else if not content.starts_with(".") and is_see_above(content) {
+    @draft.mark_see_above(none, line)
+  } else {
+    @add_row(written, text, line)
   }
+}
 
-  if not content.starts_with(".") and is_see_above(content) {
-    return @draft.mark_see_above(none, line)
-  }
+// A later declaration might be meant for only some of the rows, so it's left to be refused.
+fn Reader.declared_by(self, content: Str) -> Convention? {
+  if @draft.is_empty() and @declaration is none { parse_declaration(content) } else { none }
+}
 
-  margin = text.size - text.trim_start().size
+// `text` is the line as it's `written`, but with plain spaces. A row is refused for the first
+// problem that's found, so the order of these steps decides which one the caller is told about.
+fn Reader.add_row(edit self, written: Str, text: Str, line: Int) fails Problem {
+  (content, margin) = (text.trim(), text.size - text.trim_start().size)
   layout = @layout else Layout { style: style_of(content), margin }
   @layout = layout
+
   (level, rest) = split_level(content, layout.style, line)
   if is_see_above(rest) { return @draft.mark_see_above(level, line) }
 
-  // A list that's indented by spaces alone would otherwise be read as flat.
-  if layout.style is :dots and level == 0 and margin != layout.margin {
-    fail Problem(:bad_level, [line], "show levels by dots or numbers, and not by spaces")
-  }
-
+  layout.refuse_indent(level, margin, line)
   entry = Entry.parse(rest, line)
   @draft.check_level(level, line)
-  if @draft.is_empty() and level > 0 and not content.starts_with(".") {
-    @refuse_row_number(level, line)
-  }
-
-  if entry.second_number() is some(second) {
-    // A tab is as wide as two spaces here, but it's one in a margin or a quoted part number.
-    widened = with_plain_spaces(written.replace("\t", "  "))
-    refuse_narrow_gaps(split_level(widened.trim(), layout.style, line).1, second, line)
-  }
-
+  @refuse_row_number(content, level, line)
+  layout.refuse_second_number(entry, written, line)
   @draft.add(entry, level, line)
 }
 
-// Rows that are numbered 1, 2, 3 would each be read as going inside the one before.
-fn Reader.refuse_row_number(self, number: Size, line: Int) fails Problem {
+// A list that's indented by spaces alone would otherwise be read as flat.
+fn Layout.refuse_indent(self, level: Size, margin: Size, line: Int) fails Problem {
+  if @style is :dots and level == 0 and margin != @margin {
+    fail Problem(:bad_level, [line], "show levels by dots or numbers, and not by spaces")
+  }
+}
+
+// Rows that are numbered 1, 2, 3 would each be read as going inside the one before. They wouldn't
+// start from 0 or have dots, and only the first row shows that.
+fn Reader.refuse_row_number(self, content: Str, number: Size, line: Int) fails Problem {
+  if not @draft.is_empty() or number == 0 or content.starts_with(".") { return }
+
   heading = @heading_without_level else return
   explanation =
     "{number} could be a row number, since the heading on line {heading} names no level. "
       + "If these numbers are levels, begin that heading with Level. If they aren't, remove them"
   fail Problem(:bad_level, [line], explanation)
+}
+
+// A number may only follow the quantity if wide gaps set the quantity apart.
+fn Layout.refuse_second_number(self, entry: Entry, written: Str, line: Int) fails Problem {
+  second = entry.second_number() else return
+
+  // A tab is as wide as two spaces here, but it's one in a margin or a quoted part number.
+  widened = with_plain_spaces(written.replace("\t", "  "))
+  refuse_narrow_gaps(split_level(widened.trim(), @style, line).1, second, line)
 }
 
 const rule_marks = ascii_set("-= ")

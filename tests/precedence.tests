@@ -11,6 +11,15 @@ test "two units are reported after a missing definition, and ahead of 0 of an as
   expect plain_outcome(report, :per_parent) == problem
 }
 
+test "a plain row's level mark and indent are reported ahead of its quantity, and a jump after" {
+  (report, problem) = each(
+    ("0 A 1\n..1 B x", "bad_level [2]"),
+    ("A 1\n  B x", "bad_level [2]"),
+    ("A 1\n..B x", "bad_line [2]"),
+  )
+  expect plain_outcome(report, :per_parent) == problem
+}
+
 test "a row number is reported after a missing quantity, and ahead of a second number" {
   (report, problem) = each(
     ("Part Qty\n1 A 1 500", "bad_level [2]"),
