@@ -4,6 +4,7 @@ import unicode
 import ./cells { Fault, Record, Scanner, Separator }
 import ./lines { Line }
 import ./problem { Problem }
+import ./purpose { Purpose }
 import ./words { has_word, single_spaced }
 
 // A supplier's own names for columns. Each replaces the usual ones, and has to be in the heading.
@@ -14,15 +15,6 @@ pub data ColumnNames {
   quantity: Text? = none,
   description: Text? = none,
   unit: Text? = none,
-}
-
-table Purpose | usual_names: Str {
-  level       | "Level, Lvl"
-  outline     | "Item, Item No."
-  part        | "Part, Part No., Part Number, Component"
-  quantity    | "Qty, Quantity"
-  description | "Description"
-  unit        | "Unit, UOM, Unit of Measure, Units, U/M, UM"
 }
 
 fn ColumnNames.given(self, purpose: Purpose) -> Text? {
@@ -111,7 +103,7 @@ fn Heading.new(scanner: Scanner, wanted: Wanted) -> Heading fails Problem {
 
 fn find_likely_level(row: Record, purposes: Map<Text, List<Purpose>>) -> Text? {
   name = try row.cells.first_where(cell => {
-    not purposes.has(key_of(cell)) and (has_word(cell, "level") or has_word(cell, "lvl"))
+    not purposes.has(key_of(cell)) and Purpose.level.names().any(usual => has_word(cell, usual))
   })
 
   single_spaced(name)
@@ -134,9 +126,7 @@ fn purposes_by_key(names: ColumnNames) -> Map<Text, List<Purpose>> {
   }
 
   for purpose in Purpose.all.filter(each_purpose => names.given(each_purpose) is none) {
-    for name in purpose.usual_names.split(',') {
-      _ = purposes.get_or_insert(key_of(name), [purpose])
-    }
+    for name in purpose.names() { _ = purposes.get_or_insert(key_of(name), [purpose]) }
   }
 
   purposes

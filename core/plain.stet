@@ -3,10 +3,10 @@
 import unicode
 import ./convention { Convention, parse_declaration }
 import ./entry { Entry, is_see_above, refuse_narrow_gaps }
-import ./heading { is_heading, is_heading_without_level }
 import ./level { LevelStyle, split_level, style_of }
 import ./lines { is_rare_line_end, lines_of }
 import ./page { is_page_line }
+import ./plain_heading { PlainHeading }
 import ./problem { Problem }
 import ./row { Declaration, Draft, ParsedReport }
 import ./words { with_plain_spaces }
@@ -56,8 +56,11 @@ type Reader {
 fn Reader.add_line(edit self, written: Str, line: Int) fails Problem {
   text = with_plain_spaces(written)
   content = text.trim()
-  if is_decoration(content) or is_heading(content, line) {
-    if @draft.is_empty() and is_heading_without_level(content) { @heading_without_level = line }
+  if is_decoration(content) {
+    @note_comment(content, line)
+  } else if PlainHeading.parse(content) is some(heading) {
+    heading.refuse_misplaced_unit(line)
+    @note_heading(heading, line)
   } else if @declared_by(content) is some(convention) {
     @declaration = Declaration { convention, line }
   } else if not content.starts_with(".") and is_see_above(content) {
@@ -65,6 +68,19 @@ fn Reader.add_line(edit self, written: Str, line: Int) fails Problem {
   } else {
     @add_row(written, text, line)
   }
+}
+
+// The `#` of `#  Part  Qty` may be the name of a column of row numbers, so that counts as a heading
+// here. It's still a comment, and isn't refused for where its units are.
+fn Reader.note_comment(edit self, content: Str, line: Int) {
+  if not @draft.is_empty() { return }
+
+  comment = content.strip_prefix("# ") else return
+  if PlainHeading.parse(comment.trim_start()) is some(heading) { @note_heading(heading, line) }
+}
+
+fn Reader.note_heading(edit self, heading: PlainHeading, line: Int) {
+  if @draft.is_empty() and not heading.has_level { @heading_without_level = line }
 }
 
 // A later declaration might be meant for only some of the rows, so it's left to be refused.
