@@ -1,7 +1,7 @@
 // Reads a supplier's table into the same rows that a plain report gives.
 
 import ./cells { Record, Scanner, Separator }
-import ./columns { ColumnNames, Heading }
+import ./columns { ColumnNames }
 import ./convention { parse_declaration }
 import ./entry { Entry, cut_see_above }
 import ./level { follow_outline, parse_level_cell }
@@ -10,6 +10,7 @@ import ./page { is_page_line }
 import ./problem { Problem }
 import ./quantity { Quantity }
 import ./row { Declaration, Draft, ParsedReport }
+import ./table_heading { TableHeading }
 import ./units { measure_in_cell }
 import ./words { single_spaced, with_plain_spaces }
 
@@ -18,7 +19,7 @@ pub data TableOptions { has_decimal_commas: Bool = false, names: ColumnNames = C
 
 pub fn parse_table(report: [u8], options: TableOptions) -> ParsedReport fails Problem {
   lines = lines_of(report)
-  heading = Heading.find(lines, options.names)
+  heading = TableHeading.find(lines, options.names)
   declaration = find_declaration(lines[..heading.start], heading.separator)
 
   var draft = Draft(), path = List<Text>(), at = heading.end
@@ -70,13 +71,14 @@ fn find_declaration(titles: [Line], separator: Separator) -> Declaration? fails 
   found
 }
 
-fn is_skipped(record: Record, heading: Heading) -> Bool {
+fn is_skipped(record: Record, heading: TableHeading) -> Bool {
   record.is_empty()
     or heading.is_copied_by(record)
     or (record.only_text() is some(text) and is_page_line(text))
 }
 
-fn parse_entry(record: Record, heading: Heading, has_decimal_commas: Bool) -> Entry fails Problem {
+fn parse_entry(record: Record, heading: TableHeading, has_decimal_commas: Bool) -> Entry
+    fails Problem {
   (cells, line, columns) = (record.cells[..], record.line, heading.columns)
   if record.fault is some(fault) { fail fault.problem(line) }
   if cells.size != heading.keys.size {

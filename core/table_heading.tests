@@ -4,7 +4,10 @@ import ./lines { lines_of }
 // unit, or else why it was refused.
 fn found_with(report: [u8], names: ColumnNames) -> Text {
   lines = lines_of(report)
-  heading = Heading.find(lines, names) catch problem { return "{problem.kind.name}: {problem}" }
+  heading = TableHeading.find(lines, names) catch problem {
+    return "{problem.kind.name}: {problem}"
+  }
+
   Columns { level, is_outline, part, quantity, description, unit } = take heading.columns
   optional = [description, unit].map(column => column.map(at => "{at}") else "-").join(" ")
   "line {lines[heading.start].number}, {heading.separator.name}, "
@@ -22,16 +25,18 @@ test found {
   "\"Unit\nprice\",Level,\"Part\nNumber\",Qty"        => "line 1, comma, level 1 2 3 - -"
 }
 
-test "a title's quotes don't hide the heading" {
+test "a title's stray quote doesn't hide the heading if nothing closes it at the end of a cell" {
   title = each(`"Acme`, `"Acme" Cycles`, `Acme,"`, `a","b`)
-  rest = each("", "\n0,A,1,26\"", "\n0,A,1,26\" rim", ",\"Unit\nprice\"")
+  rest = each("", "\n0,A,1,26\" rim", ",\"Unit\nprice\"")
+  expect found("{title}\nLevel,Part,Qty{rest}") == "line 2, comma, level 0 1 2 - -"
+}
 
-  // An inch mark at the end of a cell closes an open quote, and so makes one wrapped title.
-  if rest.ends_with(`26"`) and title != `"Acme" Cycles` {
-    expect found("{title}\nLevel,Part,Qty{rest}").starts_with("no_heading")
-  } else {
-    expect found("{title}\nLevel,Part,Qty{rest}") == "line 2, comma, level 0 1 2 - -"
-  }
+test "an inch mark that closes a title's open quote makes the heading part of that title" {
+  below = "Level,Part,Qty\n0,A,1,26\""
+  expect found("{each(`"Acme`, `Acme,"`, `a","b`)}\n{below}").starts_with("no_heading")
+
+  // This title is badly quoted, but leaves no quote open.
+  expect found("\"Acme\" Cycles\n{below}") == "line 2, comma, level 0 1 2 - -"
 }
 
 test "two columns for one purpose, bad quotes or bad text make a bad line" {
