@@ -72,7 +72,7 @@ spec fn mixes_units(rows: [Row]) -> Bool {
 }
 
 spec fn have_different_units(row: Row, other: Row) -> Bool {
-  row.entry.unit() is some(unit) and other.entry.unit() is some(other_unit) and unit != other_unit
+  row.entry.unit is some(unit) and other.entry.unit is some(other_unit) and unit != other_unit
 }
 
 pub fn Catalog.new(parsed: ParsedReport) -> Catalog fails Problem {
@@ -125,14 +125,11 @@ fn refuse_mixed_units(rows: [Row], positions: [Size]) fails Problem {
     }
   }
 
-  // Looking up a unit takes time, and many parts have only one row.
-  if positions.size == 1 { return }
-
-  start = positions.find_where(at => rows[at].entry.unit() is not none) else return
-  first = rows[positions[start]]
-  expected = first.entry.unit() else panic("that row has a unit")
-  for at in positions[start + 1..] {
-    if rows[at].entry.unit() is some(unit) and unit != expected {
+  first_at = positions.first_where(at => rows[at].entry.unit is not none) else return
+  first = rows[first_at]
+  expected = first.entry.unit else panic("that row has a unit")
+  for at in positions {
+    if rows[at].entry.unit is some(unit) and unit != expected {
       explanation = "{first.entry.number} is measured both in {expected} and in {unit}"
       fail Problem(:conflict, [first.line, rows[at].line], explanation)
     }

@@ -11,9 +11,7 @@ import ./units { Unit }
 // How much a row says. A unit outranks a description, and a description outranks nothing.
 type Detail = (Bool, Bool)
 
-fn detail_of(entry: Entry) -> Detail {
-  (entry.unit() is not none, not entry.description.is_empty())
-}
+fn detail_of(entry: Entry) -> Detail { (entry.unit is not none, not entry.description.is_empty()) }
 
 // Returns the description that the list gives the part whose rows are at these positions.
 pub fn describe_part(rows: [Row], positions: [Size]) -> Text {

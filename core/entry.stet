@@ -3,20 +3,17 @@
 import unicode
 import ./problem { Problem }
 import ./quantity { Quantity }
-import ./units { Measure, unit_of }
+import ./units { Measure, measure_in_description }
 import ./words { after_word, is_letter_or_digit, next_word, skip_marks }
 
-// `unit_cell` is what a table's unit cell names, if that's filled.
+// `unit` is what a table's unit cell names, or else the listed unit that the description begins
+// with.
 pub data Entry {
   number: Text,
   quantity: Quantity,
   description: Text,
   says_see_above: Bool,
-  unit_cell: Measure? = none,
-}
-
-pub fn Entry.unit(self) -> Measure? {
-  if @unit_cell is none { :listed(try unit_of(@description)) } else { @unit_cell }
+  unit: Measure?,
 }
 
 // `text` has no space at its start, and `line` is only for a Problem.
@@ -29,7 +26,7 @@ pub fn Entry.parse(text: Str, line: Int) -> Entry fails Problem {
 
   remarks = words[1..].join(" ")
   (description, says_see_above) = cut_see_above(remarks)
-  Entry { number, quantity, description, says_see_above }
+  Entry { number, quantity, description, says_see_above, unit: measure_in_description(description) }
 }
 
 // Returns the text before any "see above", and whether there is one.

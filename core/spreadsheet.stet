@@ -11,7 +11,7 @@ import ./problem { Problem }
 import ./quantity { Quantity }
 import ./row { Declaration, Draft, ParsedReport }
 import ./table_heading { TableHeading }
-import ./units { measure_in_cell }
+import ./units { measure_in_cell, measure_in_description }
 import ./words { single_spaced, with_plain_spaces }
 
 // With `has_decimal_commas`, `0,5` is a half, and a quantity can't have a full stop.
@@ -103,7 +103,7 @@ fn parse_entry(record: Record, heading: TableHeading, has_decimal_commas: Bool) 
     quantity,
     description: description.trim(),
     says_see_above,
-    unit_cell: measure_in_cell(unit),
+    unit: measure_in_cell(unit) else measure_in_description(wording),
   }
 }
 

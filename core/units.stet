@@ -61,6 +61,8 @@ pub Measure is Shown {
   }
 }
 
+pub fn measure_in_description(description: Str) -> Measure? { :listed(try unit_of(description)) }
+
 // `cell` has single spaces between its words. All of it counts, so `kg (dry)` isn't `kg (wet)`.
 pub fn measure_in_cell(cell: Str) -> Measure? {
   if cell.is_empty() { return none }
