@@ -1,6 +1,6 @@
 // The two meanings that a report's quantities can have.
 
-import ./quantity { Quantity, factor_cancels, value_of_product }
+import ./quantity { Quantity }
 import ./ratio { Ratio }
 
 pub type Convention =
@@ -17,15 +17,12 @@ pub spec fn Convention.count(self, assembly: Quantity) -> Ratio {
 // Returns how many of a part go into one parent, given the quantities on their two lines.
 pub fn Convention.in_one_parent(self, written: Quantity, parent: Quantity) -> Quantity {
   require not parent.is_zero()
-  claim match self {
-    :per_parent => result == written
-    :total => result.times_is(parent, written)
-  }
-
   claim result.value().times(@count(parent)) == written.value() by {
     ratio.zero_and_one(result.value())
-    value_of_product(result, parent, written)
   }
+
+  // Equal values aren't proved to be `==`, since being in lowest terms is only tested.
+  claim if self is :per_parent { result == written }
 
   match self {
     :per_parent => written
@@ -36,14 +33,12 @@ pub fn Convention.in_one_parent(self, written: Quantity, parent: Quantity) -> Qu
 // Returns the quantity for a part's line, given how many go into one parent, and the quantity on
 // the parent's line.
 pub fn Convention.on_line(self, in_one_parent: Quantity, parent: Quantity) -> Quantity {
-  claim match self {
-    :per_parent => result == in_one_parent
-    :total => in_one_parent.times_is(parent, result)
-  }
-
   claim result.value() == in_one_parent.value().times(@count(parent)) by {
     ratio.zero_and_one(result.value())
   }
+
+  // As in `in_one_parent`, this says more than that their values are equal.
+  claim if self is :per_parent { result == in_one_parent }
 
   match self {
     :per_parent => in_one_parent
@@ -56,13 +51,15 @@ pub proof fn conversion_is_exact(convention: Convention, quantity: Quantity, par
   require not parent.is_zero()
   claim if convention.on_line(quantity, parent) returns written {
     if convention.in_one_parent(written, parent) returns read_back {
-      read_back.is_ratio(quantity.numerator.value(), quantity.denominator.value())
+      read_back.value() == quantity.value()
     }
   }
 
   if convention is :total and convention.on_line(quantity, parent) returns written {
     if convention.in_one_parent(written, parent) returns read_back {
-      factor_cancels(read_back, quantity, parent, written)
+      ratio.commutes(parent.value(), quantity.value())
+      ratio.commutes(parent.value(), read_back.value())
+      ratio.cancels(parent.value(), read_back.value(), quantity.value())
     }
   }
 }

@@ -9,35 +9,11 @@ import ./ratio { Ratio }
 pub type Quantity { pub readonly numerator: Nat, pub readonly denominator: Nat }
   claim @denominator.value() > 0
 
+// The exact value, which is what each claim of exact arithmetic is about. The laws in ratio.stet
+// say what such a claim means for numerators and denominators.
 pub spec fn Quantity.value(self) -> Ratio {
   opaque
   Ratio(@numerator.value(), @denominator.value())
-}
-
-// Whether the quantity is exactly `numerator / denominator`.
-pub spec fn Quantity.is_ratio(self, numerator: Int, denominator: Int) -> Bool {
-  @numerator.value() * denominator == numerator * @denominator.value()
-}
-
-// Whether this quantity times `factor` is exactly `product`.
-pub spec fn Quantity.times_is(self, factor: Quantity, product: Quantity) -> Bool {
-  product.is_ratio(
-    @numerator.value() * factor.numerator.value(),
-    @denominator.value() * factor.denominator.value(),
-  )
-}
-
-// Two quantities are equal if one factor takes both to the same product.
-pub proof fn factor_cancels(a: Quantity, b: Quantity, factor: Quantity, product: Quantity) {
-  require factor.numerator.value() > 0, a.times_is(factor, product), b.times_is(factor, product)
-  claim a.is_ratio(b.numerator.value(), b.denominator.value())
-
-  scale = factor.numerator.value() * product.denominator.value()
-  target = product.numerator.value() * factor.denominator.value()
-  prove a.numerator.value() * scale == target * a.denominator.value()
-  prove b.numerator.value() * scale == target * b.denominator.value()
-  prove a.numerator.value() * b.denominator.value() * scale
-    == b.numerator.value() * a.denominator.value() * scale
 }
 
 pub fn Quantity.whole(count: u64) -> Quantity {
@@ -49,10 +25,6 @@ pub fn Quantity.whole(count: u64) -> Quantity {
 pub fn Quantity.is_zero(self) -> Bool { @numerator.is_zero() }
 
 pub fn Quantity.plus(self, other: Quantity) -> Quantity {
-  claim result.is_ratio(
-    @numerator.value() * other.denominator.value() + other.numerator.value() * @denominator.value(),
-    @denominator.value() * other.denominator.value(),
-  )
   claim result.value() == @value().plus(other.value()) by {
     ratio.sum_of_ratios(
       @numerator.value(),
@@ -67,10 +39,6 @@ pub fn Quantity.plus(self, other: Quantity) -> Quantity {
 }
 
 pub fn Quantity.times(self, other: Quantity) -> Quantity {
-  claim result.is_ratio(
-    @numerator.value() * other.numerator.value(),
-    @denominator.value() * other.denominator.value(),
-  )
   claim result.value() == @value().times(other.value()) by { product_of_values(self, other) }
 
   in_lowest_terms(@numerator.mul(other.numerator), @denominator.mul(other.denominator))
@@ -78,15 +46,22 @@ pub fn Quantity.times(self, other: Quantity) -> Quantity {
 
 pub fn Quantity.divided_by(self, divisor: Quantity) -> Quantity {
   require not divisor.is_zero()
-  claim result.is_ratio(
-    @numerator.value() * divisor.denominator.value(),
-    @denominator.value() * divisor.numerator.value(),
-  )
+  claim result.value().times(divisor.value()) == @value() by {
+    above = @numerator.value() * divisor.denominator.value()
+    below = @denominator.value() * divisor.numerator.value()
+    ratio.product_of_ratios(above, below, divisor.numerator.value(), divisor.denominator.value())
+    ratio.equal_ratios(
+      above * divisor.numerator.value(),
+      below * divisor.denominator.value(),
+      @numerator.value(),
+      @denominator.value(),
+    )
+  }
 
   in_lowest_terms(@numerator.mul(divisor.denominator), @denominator.mul(divisor.numerator))
 }
 
-// Whether `a / b` is `c / d`, in a form that doesn't divide.
+// Whether `a / b` is `c / d`, in a form that doesn't divide. `scales_alike` ties it to the values.
 pub spec fn is_proportion(a: Quantity, b: Quantity, c: Quantity, d: Quantity) -> Bool {
   (a.numerator.value() * d.numerator.value()) * (b.denominator.value() * c.denominator.value())
     == (b.numerator.value() * c.numerator.value()) * (a.denominator.value() * d.denominator.value())
@@ -125,18 +100,6 @@ proof fn product_of_values(a: Quantity, b: Quantity) {
   )
 }
 
-pub proof fn value_of_product(a: Quantity, b: Quantity, product: Quantity) {
-  claim a.times_is(b, product) == (a.value().times(b.value()) == product.value())
-
-  product_of_values(a, b)
-  ratio.equal_ratios(
-    product.numerator.value(),
-    product.denominator.value(),
-    a.numerator.value() * b.numerator.value(),
-    a.denominator.value() * b.denominator.value(),
-  )
-}
-
 pub fn are_in_proportion(a: Quantity, b: Quantity, c: Quantity, d: Quantity) -> Bool {
   claim result == is_proportion(a, b, c, d)
 
@@ -147,7 +110,6 @@ pub fn are_in_proportion(a: Quantity, b: Quantity, c: Quantity, d: Quantity) -> 
 
 fn in_lowest_terms(take numerator: Nat, take denominator: Nat) -> Quantity {
   require not denominator.is_zero()
-  claim result.is_ratio(numerator.value(), denominator.value())
   claim result.value() == Ratio(numerator.value(), denominator.value()) by {
     ratio.equal_ratios(
       result.numerator.value(),
