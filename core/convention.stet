@@ -57,8 +57,6 @@ pub proof fn conversion_is_exact(convention: Convention, quantity: Quantity, par
 
   if convention is :total and convention.on_line(quantity, parent) returns written {
     if convention.in_one_parent(written, parent) returns read_back {
-      ratio.commutes(parent.value(), quantity.value())
-      ratio.commutes(parent.value(), read_back.value())
       ratio.cancels(parent.value(), read_back.value(), quantity.value())
     }
   }
