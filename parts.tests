@@ -107,85 +107,6 @@ test "that check lets a total of 0 be missing if zeros are left out, and nothing
   expect not list.has_same_totals_as(wrong, omits_zeros: true)
 }
 
-test "a page line doesn't take in the parts below it" {
-  list = read_report("BIKE 1\n.WHEEL 2\n..RIM 1\nPage 2 of 3\n.SEAT 1", :per_parent)
-  expect listed(list.totals()) == "2 RIM, 1 SEAT"
-  expect listed(list.top_level()) == "1 BIKE"
-}
-
-test "page lines add nothing to the totals, and raise no question" {
-  (report, totals) = each(
-    ("BIKE 1\n.SEAT 1\nPage 1 of 1", "1 SEAT"),
-    ("BIKE 1\n.FRAME 1\nPAGE 1/2\n.SEAT 1\nSheet 2 of 2  Acme Cycles", "1 FRAME, 1 SEAT"),
-    ("A 1\n.W 1\n..S 3\n.K 1\n..W 1\nPage 2\nsee above", "6 S"),
-  )
-  expect listed(read_report(report, none).totals()) == totals
-}
-
-test "page lines are skipped in a numbered report" {
-  report = "Page 1\n0 BIKE 1\n1 WHEEL 2\n     Page 2\n2 RIM 1"
-  expect listed(read_report(report, :per_parent).totals()) == "2 RIM"
-}
-
-test "a page line counts in line numbers" {
-  expect read_report("A 1\n.B 1\nPage 2\n..A 1 see above", none) fails Problem {
-    kind: :contains_itself,
-    lines: [1, 2, 4],
-    ..,
-  }
-}
-
-test "a top-level part called Page survives every way of writing it" {
-  list = read_report("\"Page\" 2\n.CLIP 3", :per_parent)
-  expect listed(list.totals()) == "6 CLIP"
-
-  report = list.write(each_style())
-  read_back = read_report(report, none)
-  expect listed(read_back.top_level()) == "2 Page"
-  expect listed(read_back.parts()[0].components) == "3 CLIP"
-}
-
-test "Page and Sheet are part numbers on any other line" {
-  list = read_report("BOOK 1\n.Page 40\nSHEET 2 Steel", none)
-  expect listed(list.totals()) == "40 Page, 2 SHEET"
-  expect list.write(in_totals) == "Quantities: total\nBOOK  1\n.Page  40\nSHEET  2  Steel\n"
-}
-
-test "a part is quoted if its line would be a page line once it's rewritten" {
-  (line, rewritten) = each(
-    ("Page 2.0", `"Page"  2`),
-    (`"page" 2/6`, `"page"  1/3`),
-    ("Sheet 2.0 of 3 mm steel", `"Sheet"  2  of 3 mm steel`),
-  )
-  expect read_report(line, none).write(in_totals) == "Quantities: total\n{rewritten}\n"
-}
-
-test "any other unindented word and number is a top-level part" {
-  expect listed(read_report("A 1\nRev 3\n.B 1", :per_parent).top_level()) == "1 A, 3 Rev"
-}
-
-test "a page may end with a form feed and no line end" {
-  report = each(
-    "BIKE 1\n.FRAME 1\u{c}.SEAT 1",
-    "BIKE 1\n.FRAME 1\nPage 1\u{c}.SEAT 1",
-    "BIKE 1\n.FRAME 1\u{c}Part Qty\u{c}.SEAT 1\u{c}",
-    "FRAME 1\n  \u{c}SEAT 1",
-  )
-  expect listed(read_report(report, none).totals()) == "1 FRAME, 1 SEAT"
-}
-
-test "a break that may or may not end a row is refused, unless it's beside a line end" {
-  mark = each("\u{b}", "\u{85}", "\u{2028}", "\u{2029}")
-  expect read_report("BIKE 1\n.FRAME 1{mark}.SEAT 1", none) fails Problem {
-    kind: :bad_line,
-    lines: [2],
-    ..,
-  }
-
-  report = "BIKE 1{mark}\n{mark}\n{mark}.FRAME 1 {mark}\u{c}.SEAT 1{mark}"
-  expect listed(read_report(report, none).totals()) == "1 FRAME, 1 SEAT"
-}
-
 test "\"see above\" counts, whatever punctuation touches it" {
   remark = each("Road wheel(see above)", "Road wheel,see above", "\{see above}", "“see above”")
   expect listed(read_report("W 1\n.X 2\nK 1\n.W 1 {remark}", none).totals()) == "4 X"

@@ -43,6 +43,16 @@ pub fn findings(read: fn() -> PartsList fails Problem, renumber: fn(Int) -> Int)
   "{convention} [{listed(list.top_level())}] [{listed(list.totals())}] {parts}"
 }
 
+// Each part's number, description and components. Those in `undescribed` have no description.
+pub fn summary(list: PartsList, undescribed: [Text] = []) -> List<(Text, Text, Text)> {
+  list.parts()
+    .map(part => {
+      description: Text = if undescribed.has(part.number) { "" } else { part.description }
+      (part.number, description, listed(part.components))
+    })
+    .sorted()
+}
+
 pub table Separator | written: Str {
   tab               | "\t"
   comma             | ","

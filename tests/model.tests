@@ -3,7 +3,7 @@
 
 import ../core/plain { parse_plain }
 import ../parts { Convention, PartsList, WriteOptions, read_report }
-import ./helpers { findings, listed, options_for }
+import ./helpers { listed, options_for, summary }
 import ./judge { Fault, judge }
 import ./number { whole }
 import ./product { Flaws, Line, Product, Sketch, Style, Use, printed, with_flaws }
@@ -182,208 +182,4 @@ test "whatever can be read can be rewritten, and keeps its parts" (rows: OddRows
   shorter = list.write(WriteOptions { ..options_for(to), omits_zeros: true })
   expect read_report(shorter, none).totals().filter(item => item.amount.text != "0")
     == list.totals().filter(item => item.amount.text != "0")
-}
-
-fn summary(list: PartsList, undescribed: [Text] = []) -> List<(Text, Text, Text)> {
-  list.parts()
-    .map(part => {
-      description: Text = if undescribed.has(part.number) { "" } else { part.description }
-      (part.number, description, listed(part.components))
-    })
-    .sorted()
-}
-
-// A report as it would be on one long page.
-data Document {
-  sketch: Sketch,
-  style: Style,
-  seed: Int,
-  flaws: Flaws,
-  states_convention: Bool,
-  wraps_see_above: Bool,
-  has_margin: Bool,
-}
-
-fn Document.rows(self) -> List<Text> {
-  lines = with_flaws(@sketch.product().untidy_lines(@style.convention, @seed), @flaws)
-  var text = printed(lines, @style)
-  if @wraps_see_above { text = text.replace("  see above", "\nsee above") }
-  if @states_convention {
-    text = "Quantities: {if @style.convention is :total { "total" } else { "per parent" }}\n{text}"
-  }
-
-  text.lines().map(row => if @has_margin { "  {row}" } else { "{row}" })
-}
-
-type PageForm = page | page_with_slash | sheet
-
-table Digits | written: Str {
-  one        | "1"
-  two        | "2"
-  zero       | "0"
-  padded     | "007"
-  beyond_int | "99999999999999999999"
-}
-
-table Gap  | written: Str {
-  space    | " "
-  spaces   | "   "
-  tab      | "\t"
-  no_break | "\u{a0}"
-}
-
-table Remark  | written: Str {
-  nothing     | ""
-  page_count  | "of 3"
-  supplier    | "Acme Cycles, Köln"
-  reference   | "see above"
-  like_a_part | ".P1 2"
-}
-
-// The bits of `capitals` say which letters are in upper case.
-data PageLine {
-  form: PageForm,
-  n: Digits,
-  m: Digits,
-  capitals: u8,
-  indent: Gap?,
-  gap: Gap,
-  remark: Remark,
-}
-
-fn PageLine.printed(self) -> Text {
-  words = match @form {
-    :page => "page {@n.written}"
-    :page_with_slash => "page {@n.written}/{@m.written}"
-    :sheet => "sheet {@n.written} of {@m.written}"
-  }
-
-  letters = List.filled_by(words.size, at => {
-    letter = words[at..at + 1]
-    if (@capitals >> (at % 8)) & 1 == 1 { letter.upper_ascii() } else { "{letter}" }
-  })
-
-  line = "{letters.join("")} {@remark.written}".trim_end().replace(" ", @gap.written)
-  "{@indent?.written else ""}{line}"
-}
-
-// A page may have a page line, may begin with a form feed, and may end with one in place of its
-// last line end.
-type PageMark = line(PageLine) | form_feed(Gap?) | last_line
-
-data PageBreak { place: u8, mark: PageMark }
-
-// `is_row` says whether the line is one of the document's rows.
-data PrintedLine { text: Text, is_row: Bool, ending: Text = "\n" }
-
-// `line_of_row` has the number of the line that an editor shows each row on.
-data Printout { text: Text = "", line_of_row: List<Int> = [] }
-
-fn paginated(rows: [Text], breaks: [PageBreak]) -> Printout {
-  var lines = rows.map(text => PrintedLine { text, is_row: true })
-  for page_break in breaks {
-    match page_break.mark {
-      :line(page_line) => {
-        at = page_break.place % (lines.size + 1)
-        lines.insert(at, PrintedLine { text: page_line.printed(), is_row: false })
-      }
-      :form_feed(gap) => {
-        lines[page_break.place % lines.size].text.insert(0, "{gap?.written else ""}\u{c}")
-      }
-      :last_line => lines[page_break.place % lines.size].ending = "\u{c}"
-    }
-  }
-
-  var printout = Printout {}, number = 1
-  for line in lines {
-    if line.is_row { printout.line_of_row.push(number) }
-    printout.text.add(line.text + line.ending)
-    if line.ending == "\n" { number += 1 }
-  }
-
-  printout
-}
-
-test "wherever the pages break, the answer is the same" (
-  document: Document,
-  breaks: List<PageBreak>,
-  chosen: Convention?,
-) {
-  rows = document.rows()
-  printout = paginated(rows, breaks)
-  expect findings(() => read_report(printout.text, chosen), line => line)
-    == findings(() => read_report(rows.join("\n"), chosen), line => printout.line_of_row[line - 1])
-}
-
-test "wherever the pages break, a sound report has its product's totals" (
-  document: Document,
-  breaks: List<PageBreak>,
-) {
-  printout = paginated(Document { ..document, flaws: [] }.rows(), breaks)
-  chosen = if document.states_convention { none } else { some(document.style.convention) }
-  expect listed(read_report(printout.text, chosen).totals()) == document.sketch.product().totals()
-}
-
-// These are all that Unicode has.
-table LineBreak       | written: Str {
-  line_feed           | "\n"
-  carriage_return     | "\r"
-  both                | "\r\n"
-  vertical_tab        | "\u{b}"
-  form_feed           | "\u{c}"
-  next_line           | "\u{85}"
-  line_separator      | "\u{2028}"
-  paragraph_separator | "\u{2029}"
-}
-
-// A row is never taken for more of the row before it, nor the rest of a description for a row.
-test "whatever breaks its lines, a report has its product's totals or is refused" (
-  sketch: Sketch,
-  style: Style,
-  at: u8,
-  mark: LineBreak,
-  is_in_description: Bool,
-) {
-  product = sketch.product()
-  var rows = printed(product.lines(style), style).lines().map(row => "{row}\n")
-  ends_row = mark is :line_feed | :carriage_return | :both | :form_feed
-  row = at % rows.size
-  rest = if is_in_description and not ends_row {
-    "  Hex{mark.written}M6 20 mm\n"
-  } else {
-    mark.written
-  }
-
-  rows[row] = rows[row].trim_end() + rest
-
-  list = read_report(rows.join(""), style.convention) catch problem {
-    expect not ends_row and problem.kind is :bad_line and problem.lines == [row + 1]
-    return
-  }
-
-  expect listed(list.totals()) == product.totals()
-}
-
-test "a part that looks like a page line is kept, however it's marked and rewritten" (
-  page_line: PageLine,
-  to: Style,
-) {
-  plain = page_line.printed().replace("\t", " ").replace("\u{a0}", " ")
-  words = plain.words().list()
-
-  // An assembly can't have a quantity of 0, or both contents and "see above".
-  if words[1].split('/').has("0") or page_line.remark is :reference { return }
-
-  number = words[0]
-  rest = words[1..].join(" ")
-  report = each(
-    "\"{number}\" {rest}\n.CLIP 3",
-    ".{number} {rest}\n..CLIP 3",
-    "0 {number} {rest}\n1 CLIP 3",
-  )
-  list = read_report(report, :per_parent)
-  expect list.top_level().map(item => item.number) == ["{number}"]
-
-  read_back = read_report(list.write(options_for(to)), none)
-  expect read_back.top_level() == list.top_level() and summary(read_back) == summary(list)
 }
