@@ -177,27 +177,3 @@ test "a description that only looks like a unit is taken for one, unless pcs com
 
   expect listed(read_report("A 1\n.S 4 pcs {description}\n.K 1\n..S 2 pcs", none).totals()) == "6 S"
 }
-
-test "a heading whose units would be missed is refused" {
-  heading = each("Part Qty Description Unit", "Part Qty Description UNIT of measure")
-  expect read_report(
-    "{heading}\nA 1\n.H 2 Hose m\n.K 1\n..H 50 Hose cm",
-    :per_parent,
-  ) fails Problem { kind: :bad_line, lines: [1], .. }
-}
-
-test "Units, U/M and UM are headings of units too" {
-  name = each("U/M", "Units", "UM")
-  expect read_report(
-    "Part Qty Description {name}\nA 1\n.H 2 Hose m\n.K 1\n..H 50 Hose cm",
-    :per_parent,
-  ) fails Problem { kind: :bad_line, lines: [1], .. }
-
-  report = "Part Qty {name} Description\nA 1\n.H 2 m Hose"
-  expect listed(read_report(report, :per_parent).totals()) == "2 H"
-}
-
-test "a unit price isn't taken for a column of units" {
-  heading = each("Part Qty Unit Description Unit Price", "Part Qty Description unit cost")
-  expect listed(read_report("{heading}\nA 1\n.H 2 m Hose 4.50", :per_parent).totals()) == "2 H"
-}

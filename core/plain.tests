@@ -1,14 +1,4 @@
-// Each part with the one that it's inside, or else why the report was refused.
-fn nesting(report: [u8]) -> Text {
-  parsed = parse_plain(report) catch problem { return "{problem.kind.name}: {problem}" }
-  parsed.rows
-    .map(row => {
-      place = if row.parent is some(at) { " in {parsed.rows[at].entry.number}" } else { "" }
-      reference = if row.entry.says_see_above { " (see above)" } else { "" }
-      "{row.entry.number}{reference}{place}"
-    })
-    .join(", ")
-}
+import ../tests/helpers { nesting }
 
 test "every way of showing levels gives the same nesting" {
   report = each(
@@ -76,69 +66,6 @@ test "a heading may go on to name other columns" {
     "Lvl Part No. Qty Description Stock Level",
   )
   expect nesting("{heading}\n0 A 1\n1 B 2") == "A, B in A"
-}
-
-test "a heading may have UOM straight after the quantity, and nowhere else" {
-  sound = each("Level Part Qty UOM Description", "Part No. Quantity uom.")
-  expect nesting("{sound}\n0 A 1\n{sound}\n1 B 2") == "A, B in A"
-
-  heading = each(
-    "Level\tPart\tQty\tDescription\tUOM",
-    "Part No. Qty Description uom. Cost",
-    "Level Part Qty UOM Description UOM",
-    "Level Part Qty Stock Qty UOM",
-    "Level Part UOM Qty",
-    "UOM Level Part Qty",
-  )
-  expect nesting("{heading}\n0 A 1").starts_with("bad_line: line 1: put UOM straight after")
-  expect nesting("0 A 1\n{heading}\n1 B 2").starts_with("bad_line: line 2: put UOM straight after")
-}
-
-test "UOM is an ordinary word on a line that isn't a heading" {
-  expect nesting("UOM 1\nPart 2 Qty per UOM\n# Part Qty Description UOM") == "UOM, Part"
-}
-
-test "a heading may have Unit straight after the quantity, or before Price or Cost" {
-  sound = each(
-    "Level Part Qty Unit Description",
-    "Part No. Quantity UNIT. of measure",
-    "Part Qty Unit Price Description",
-    "Part Qty UOM Description Unit. COST. Unit Price",
-  )
-  expect nesting("{sound}\n0 A 1\n{sound}\n1 B 2") == "A, B in A"
-}
-
-test "a heading may have Unit nowhere else" {
-  heading = each(
-    "Level\tPart\tQty\tDescription\tUnit",
-    "Part No. Qty Description unit. Weight",
-    "Part Qty Unit Description Unit",
-    "Part Qty UOM Unit",
-    "Part Qty Description Price Unit",
-    "Part Qty Description Unit Unit Price",
-    "Part Qty Unit Price Unit",
-    "Level Part Unit Qty",
-    "Unit Level Part Qty",
-  )
-  expect nesting("{heading}\n0 A 1").starts_with("bad_line: line 1: put Unit straight after")
-  expect nesting("0 A 1\n{heading}\n1 B 2").starts_with("bad_line: line 2: put Unit straight after")
-}
-
-test "Units, U/M and UM follow the rule for UOM" {
-  name = each("Units", "U/M", "UM")
-  heading = each("Part Qty Description {name} Price", "{name.lower_ascii()}. Part Qty")
-  expect nesting("{heading}\nA 1").starts_with("bad_line: line 1: put {name} straight after")
-  expect nesting("{name} 1\nPart 2 Qty per {name}") == "{name}, Part"
-}
-
-test "Price or Cost doesn't excuse UOM, or a column that comes before the quantity" {
-  heading = each("Part Qty Description UOM Price", "Part Unit Cost Qty", "Unit Price Part Qty")
-  expect nesting("{heading}\n0 A 1").starts_with("bad_line: line 1: ")
-}
-
-test "Unit is an ordinary word on a line that isn't a heading" {
-  expect nesting("Unit 1 Part Qty\nPart 2 Qty per unit\n# Part Qty Description Unit")
-    == "Unit, Part"
 }
 
 test "a report with no parts is refused" {

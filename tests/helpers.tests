@@ -1,6 +1,7 @@
 // What the tests share. These call the library, so the plain model in judge.tests, number.tests and
 // product.tests doesn't use them.
 
+import ../core/plain { parse_plain }
 import ../parts {
   Convention, Form, Item, LevelStyle, PartsList, Problem, TableOptions, WriteOptions, read_report,
   read_table,
@@ -51,6 +52,18 @@ pub fn summary(list: PartsList, undescribed: [Text] = []) -> List<(Text, Text, T
       (part.number, description, listed(part.components))
     })
     .sorted()
+}
+
+// Each of a plain report's parts with the one that it's inside, or else why the report was refused.
+pub fn nesting(report: [u8]) -> Text {
+  parsed = parse_plain(report) catch problem { return "{problem.kind.name}: {problem}" }
+  parsed.rows
+    .map(row => {
+      place = if row.parent is some(at) { " in {parsed.rows[at].entry.number}" } else { "" }
+      reference = if row.entry.says_see_above { " (see above)" } else { "" }
+      "{row.entry.number}{reference}{place}"
+    })
+    .join(", ")
 }
 
 pub table Separator | written: Str {

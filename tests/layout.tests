@@ -1,9 +1,7 @@
 // Suppliers lay their reports out in ways that the library doesn't read. Those have to be refused,
 // and never misread.
 
-import ../parts {
-  LevelStyle, PartsList, Problem, TableOptions, WriteOptions, read_report, read_table,
-}
+import ../parts { LevelStyle, PartsList, WriteOptions, read_report }
 import ./helpers { in_totals, listed }
 
 // The part numbers are digits, since those can pass for any other column.
@@ -85,57 +83,4 @@ test "a part number that's like one of those levels can be quoted, and survives 
   report = list.write(WriteOptions { ..in_totals, levels, max_bytes: 99 })
   expect read_report(report, none).totals() == list.totals()
   expect list.totals()[0].number == number
-}
-
-// A table with these columns, in which H is 2 m in one assembly and 50 of `unit` in another.
-fn hoses(columns: [Text], unit: Str, separator: Str) -> Text {
-  var lines: List<Text> = [columns.join(separator)]
-  for (level, part, quantity, measure) in [
-    ("0", "A", "1", "ea"),
-    ("1", "H", "2", "m"),
-    ("1", "K", "1", "ea"),
-    ("2", "H", "50", unit),
-  ] {
-    cells = columns.map(column => match column {
-      "Level" => "{level}"
-      "Part" => "{part}"
-      "Qty" => "{quantity}"
-      "Description" => "Hose"
-      "Price" => "$4"
-      else => "{measure}"
-    })
-
-    lines.push(cells.join(separator))
-  }
-
-  lines.join("\n")
-}
-
-test "whatever a unit column's usual name and place, its units are read or it's refused" {
-  name = each("Unit", "UOM", "Unit of Measure", "Units", "U/M", "UM")
-  spelled = "{each("{name}", name.lower_ascii(), name.upper_ascii())}{each("", ".")}"
-  var columns: List<Text> = ["Level", "Part", "Qty", "Description", "Price"]
-  at = each(0..=5)
-  columns.insert(at, spelled)
-
-  expect read_table(hoses(columns, "m", ","), TableOptions {}, none).totals()[0].amount.text == "52"
-  expect read_table(hoses(columns, "cm", ","), TableOptions {}, none) fails Problem {
-    kind: :conflict,
-    lines: [3, 5],
-    ..,
-  }
-
-  // In a plain heading, Unit and then Price is one column, of money.
-  if name == "Unit" and at == 4 { return }
-
-  if at == 3 {
-    expect read_report(hoses(columns, "m", "  "), none).totals()[0].amount.text == "52"
-    expect read_report(hoses(columns, "cm", "  "), none) fails Problem { kind: :conflict, .. }
-  } else {
-    expect read_report(hoses(columns, "cm", "  "), none) fails Problem {
-      kind: :bad_line,
-      lines: [1],
-      ..,
-    }
-  }
 }

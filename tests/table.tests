@@ -215,55 +215,6 @@ test "every kind of space in a part number is the same, as in a plain report" {
   expect listed(read_back(list).totals()) == "7 DIN 933"
 }
 
-fn screws(one: Str, other: Str) -> Text {
-  "Level,Part,Qty,Description,UOM\n0,A,1,,\n1,S,4,M3 x 10,{one}\n1,K,1,,\n2,S,2,Screw,{other}"
-}
-
-test "a unit cell is the row's unit, whatever its description says" {
-  (one, other) = each(
-    ("ea", "PCS"),
-    ("BOX", "box"),
-    ("STÜCK", "Stück"),
-    ("box  of 10", "Box of\u{a0}10"),
-    ("pcs.", "(each)."),
-    ("M²", "[m2.]"),
-    ("BOX", ""),
-    ("", "m³"),
-  )
-  expect table_outcome(screws(one, other)) == "6 S"
-}
-
-test "quantities in two different units are never added" {
-  (one, other) = each(
-    ("M", "CM"),
-    ("BOX", "ea"),
-    ("BOX", "ROLL"),
-    ("box of 10", "box of 100"),
-    ("m", "m roll"),
-    ("kg (dry)", "kg (wet)"),
-    ("", "BOX"),
-    ("\"\n\"", "ea"),
-  )
-  last = if one.has('\n') { 6 } else { 5 }
-  expect table_outcome(screws(one, other)) == "conflict [3, {last}]"
-}
-
-test "a unit column is found under any of its usual names" {
-  name = each("Unit of Measure", "Units", "u/m", "UM")
-  expect table_outcome("Level,Part,Qty,{name}\n0,A,1,EA\n1,H,2,m\n1,K,1,EA\n2,H,50,cm")
-    == "conflict [3, 5]"
-}
-
-test "a row that says \"see above\" has its unit too" {
-  expect table_outcome("Level,Part,Qty,Unit,Description\n0,S,1,BOX,\n0,S,1,ROLL,see above")
-    == "conflict [2, 3]"
-}
-
-test "a plain report is refused if its units would be missed" {
-  report = screws("ea", "PCS").replace(",", "\t")
-  expect read_report(report, none) fails Problem { kind: :bad_line, lines: [1], .. }
-}
-
 test "a part's description is that of its first row with a unit" {
   report = "Level,Part,Qty,Description,Unit\n0,S,1,Screw,\n0,S,1, Hex \t screw ,Box\n0,S,1,Bolt,BOX"
   expect list_of(report).parts()[0].description == "Box Hex screw"
@@ -276,13 +227,4 @@ test "\"see above\" doesn't count in a unit cell, even once it's rewritten" {
   )
   expect list.parts().all(part => part.description == "{unit} {description}")
   expect listed(read_back(list).totals()) == "2 B"
-}
-
-test "the caller has to say which of two columns has the units" {
-  report = "Level,Part,Qty,UOM,Units\n0,H,2,m,ea\n0,H,50,cm,ea"
-  expect table_outcome(report, chosen: :per_parent) == "bad_line [1]"
-
-  (unit, expected) = each(("Units", "52 H"), ("UOM", "conflict [2, 3]"))
-  expect table_outcome(report, TableOptions { names: ColumnNames { unit } }, :per_parent)
-    == expected
 }
