@@ -80,6 +80,7 @@ pub fn Catalog.new(parsed: ParsedReport) -> Catalog fails Problem {
   claim if succeeds { not mixes_units(parsed.rows) }
   claim if fails problem { is_real(problem, parsed.rows) }
 
+  // Only the first problem is reported, so the order of the refusals here decides which that is.
   Gathered { rows_by_number, listings, listing_of_row, top_level } = gather(parsed.rows)
   var parts = List<CatalogPart>()
   for number, positions in rows_by_number {

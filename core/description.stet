@@ -95,7 +95,7 @@ pub fn describe_lines(
   descriptions
 }
 
-// A line's rows of 0 are passed over unless it has no others, since they often say "Deleted".
+// A line's rows of 0 are passed over unless it has no others, since one may say "Deleted".
 type Rank = (Bool, Detail)
 
 fn rank_of(entry: Entry) -> Rank { (not entry.quantity.is_zero(), detail_of(entry)) }

@@ -1,7 +1,9 @@
 // Why a report couldn't be read or written.
 
 pub type ProblemKind =
-  // A line isn't a part number followed by a quantity.
+  // A line can't be read, or could be misread. It may be a row with a bad part number, quantity,
+  // quote or count of cells, a heading whose columns are unclear, a misplaced or contradictory
+  // `Quantities:` line, or text that isn't UTF-8 or has a rare line end in it.
   | bad_line
   // It isn't clear what a line goes inside.
   | bad_level
@@ -11,7 +13,8 @@ pub type ProblemKind =
   | undefined
   // An assembly is inside itself, directly or not.
   | contains_itself
-  // Two lines define the same part differently.
+  // Two lines define the same part differently or give it different units, or a line that says
+  // "see above" has contents too.
   | conflict
   // An assembly has a quantity of 0.
   | zero_assembly

@@ -117,7 +117,8 @@ fn first_words(rows: [Line]) -> Text? {
   row?.description
 }
 
-// The rule in the ticket's words.
+// A line's words come from the rows that put its part in its assembly, leaving out rows of 0 unless
+// all are 0. If those have none, only an assembly's line takes any from the part's other rows.
 fn words_for(part: Int, assembly: Int?, rows: [Line], product: Product) -> Text {
   var own = List<Line>()
   for at, row in rows {

@@ -1,5 +1,5 @@
-// A slow, plain reader, written from NOTES.md. It says what should come of any lines, sound or
-// not, and calls nothing of the library's.
+// A slow, plain reader, written from README.md and NOTES.md. It says what should come of any lines,
+// sound or not, and calls nothing of the library's.
 
 import ../parts { Convention, ProblemKind }
 import ./number { Number, whole }

@@ -155,7 +155,8 @@ test "outline numbers may be padded, huge, repeated or out of order" {
   expect table_outcome(report) == "9 X"
 }
 
-// The rule in the ticket's words. Returns the position of the last row's parent, or -1 for the top.
+// `2.1` goes inside `2`, which has to be the nearest row above with fewer numbers. Returns the
+// position of the last row's parent, -1 for the top level, or none if that row breaks the rule.
 fn parent_of_last(items: [Text]) -> Int? {
   last = items[items.size - 1]
   if not last.has('.') { return -1 }
