@@ -16,3 +16,10 @@ $built/parts_test
 compile cpp/planner.cpp -o $built/planner
 cpp/planner_test.sh $built/planner
 cpp/large_test.sh $built/planner
+
+# README.md's example has to print the block that follows it.
+awk '/^```/ { inside = /cpp/; next } inside' README.md >$built/example.cpp
+compile -Icpp $built/example.cpp -o $built/example
+$built/example >$built/printed
+awk '/^```/ { inside = before == "```cpp" && /text/; if (/[a-z]/) before = $0; next } inside' \
+  README.md | diff - $built/printed
